@@ -1,0 +1,60 @@
+// The committed data. It's held in memory, and kept in a folder as a write-ahead log.
+import bytes { Bytes }
+import server/wal
+import ./keys { Change, Values }
+
+const log_name = "commits"
+const keys_per_checkpoint_record = 4096
+
+// A commit is a single record of the log, so a crash keeps all of it or none.
+data Record { changes: List<Change> }
+
+Record is Bytes { is_saved = true }
+
+claim every record: Record { bytes.try_decode<Record>(bytes.encode(record)) == record }
+
+pub unique type Store { pub readonly values: Values, log: wal.BlockingLog }
+
+// Opens a database for writing, and creates it if it's missing. Only one process can have it open.
+pub fn open(folder: Path) -> Store {
+  var values = Values()
+  log = wal.open_blocking(folder, log_name, record => replay(edit values, record))
+  Store { values, log }
+}
+
+// Returns what a database holds, without changing or locking it.
+pub fn load(folder: Path) -> Values {
+  var values = Values()
+  wal.read(folder, log_name, record => replay(edit values, record))
+  values
+}
+
+// Returns once the changes are on disk.
+pub fn Store.commit(edit self, changes: [Change]) {
+  if changes.is_empty() { return }
+  @log.append(encode(changes))
+  keys.apply(edit @values, changes)
+  @log.checkpoint_if_due(put => dump(@values, put))
+}
+
+fn encode(changes: [Change]) -> List<u8> { bytes.encode(Record { changes }) }
+
+// Returns false if the bytes aren't a record.
+fn replay(edit values: Values, encoded: [u8]) -> Bool {
+  record = bytes.try_decode<Record>(encoded) else return false
+  keys.apply(edit values, record.changes)
+  true
+}
+
+fn dump(values: Values, put: fn([u8])) {
+  var batch = List<Change>()
+  for key, value in values {
+    batch.push(Change { key, value })
+    if batch.size == keys_per_checkpoint_record {
+      put(encode(batch))
+      batch.clear()
+    }
+  }
+
+  if not batch.is_empty() { put(encode(batch)) }
+}
