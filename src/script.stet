@@ -1,0 +1,173 @@
+// Compiles a script into a flat list of instructions for each session. A session's place in its
+// loops is then just a position and its variables, which a savepoint can copy.
+import scan { Scanner }
+import ./expressions { Expression, KeyExpression }
+import ./syntax { Slots, eat_keyword, expect_keyword, parse_name }
+
+// One session's code. It joins the run once the others have taken `delay` steps.
+pub data Program { name: Text, delay: Int, code: List<Instruction>, variable_count: Size }
+
+pub data Instruction { line: Int, action: Action }
+
+pub type Action =
+  | assign(slot: Size, value: Expression)
+  | load(slot: Size, key: KeyExpression, is_exclusive: Bool)
+  | store(key: KeyExpression, value: Expression)
+  | delete(key: KeyExpression)
+  | print(pieces: List<Piece>)
+  | branch(condition: Expression, otherwise: Size)
+  | jump(target: Size)
+  | enter_loop(counter: Counter, first: Expression, last: Expression, exit: Size)
+  | repeat_loop(counter: Counter, body: Size)
+  | commit
+  | abort
+
+// The slots of a `for` loop's variable, and of a hidden one that holds its last value.
+pub data Counter { slot: Size, last_slot: Size }
+
+pub type Piece = text(Text) | value(Expression)
+
+pub fn parse(text: Str) -> List<Program> {
+  var input = syntax.new_scanner(text), programs = List<Program>(), names = Set<Text>()
+  lines = scan.LineIndex.new(text)
+  while input.skip_to_token() is not none {
+    start = input.offset()
+    expect_keyword(edit input, "session")
+    name = parse_name(edit input, "the session's name")
+    if names.has(name) {
+      fail input.error_at(start, "there's already a session `{name}`")
+    }
+
+    names.add(name)
+
+    delay = if eat_keyword(edit input, "after") { syntax.parse_number(edit input) } else { 0 }
+    var compiler = Compiler { lines }
+    compiler.block(edit input) catch TooDeep(_) { fail input.error("this is nested too deeply") }
+    programs.push(Program { name, delay, code: compiler.code, variable_count: compiler.slots.size })
+  }
+
+  programs
+}
+
+type Compiler { lines: read scan.LineIndex, code: List<Instruction> = [], slots: Slots = Map() }
+
+fn Compiler.block(edit self, edit input: Scanner) {
+  max_depth 500  // This keeps the stack from overflowing.
+
+  input.expect_token("\{")
+  while not input.eat_token("}") {
+    if input.is_at_end() { fail input.error("expected `}`") }
+    line = @next_line(edit input)
+    if eat_keyword(edit input, "if") {
+      @if_statement(edit input)
+    } else if eat_keyword(edit input, "while") {
+      @while_loop(edit input, line)
+    } else if eat_keyword(edit input, "for") {
+      @for_loop(edit input, line)
+    } else if not input.eat_token(";") {
+      action = @simple_statement(edit input)
+      @emit(line, action)
+    }
+  }
+}
+
+fn Compiler.simple_statement(edit self, edit input: Scanner) -> Action {
+  if eat_keyword(edit input, "commit") { return :commit }
+  if eat_keyword(edit input, "abort") { return :abort }
+  if eat_keyword(edit input, "delete") { return :delete(syntax.parse_key(edit input, @slots)) }
+  if eat_keyword(edit input, "print") {
+    var pieces: List<Piece> = [@piece(edit input)]
+    while input.eat_token(",") { pieces.push(@piece(edit input)) }
+    return :print(pieces)
+  }
+
+  if eat_keyword(edit input, "write") {
+    key = syntax.parse_key(edit input, @slots)
+    input.expect_token("=")
+    return :store(key, @expression(edit input))
+  }
+
+  if eat_keyword(edit input, "read") {
+    name = parse_name(edit input, "a variable")
+    input.expect_token("=")
+    key = syntax.parse_key(edit input, @slots)
+    return :load(@slot(name), key, eat_keyword(edit input, "exclusive"))
+  }
+
+  name = parse_name(edit input, "a statement")
+  input.expect_token("=")
+  value = @expression(edit input)  // This comes first, so that a new variable can't be used in it.
+  :assign(@slot(name), value)
+}
+
+fn Compiler.piece(self, edit input: Scanner) -> Piece {
+  if not input.eat_token("\"") { return :value(@expression(edit input)) }
+  text = input.eat_chars_while(c => c != '"' and not c.is_unsafe_to_print())
+  if not input.eat("\"") { fail input.error("expected a closing quote") }
+  :text(text)
+}
+
+// Compiles what follows an `if`, with all of its `else` parts.
+fn Compiler.if_statement(edit self, edit input: Scanner) {
+  var exits = List<Size>()
+  loop {
+    line = @next_line(edit input)
+    condition = @expression(edit input)
+    branch = @reserve(line)
+    @block(edit input)
+    has_else = eat_keyword(edit input, "else")
+    if has_else { exits.push(@reserve(line)) }
+    @code[branch].action = :branch(condition, @code.size)
+    if not has_else { break }
+    if not eat_keyword(edit input, "if") {
+      @block(edit input)
+      break
+    }
+  }
+
+  for exit in exits { @code[exit].action = :jump(@code.size) }
+}
+
+fn Compiler.while_loop(edit self, edit input: Scanner, line: Int) {
+  condition = @expression(edit input)
+  top = @reserve(line)
+  @block(edit input)
+  @emit(line, :jump(top))
+  @code[top].action = :branch(condition, @code.size)
+}
+
+fn Compiler.for_loop(edit self, edit input: Scanner, line: Int) {
+  name = parse_name(edit input, "a variable")
+  expect_keyword(edit input, "in")
+  first = @expression(edit input)
+  expect_keyword(edit input, "to")
+  last = @expression(edit input)
+
+  top = @reserve(line)
+  counter = Counter { slot: @slot(name), last_slot: @slot("end of loop {top}") }
+  @block(edit input)
+  @emit(line, :repeat_loop(counter, top + 1))
+  @code[top].action = :enter_loop(counter, first, last, @code.size)
+}
+
+fn Compiler.expression(self, edit input: Scanner) -> Expression {
+  syntax.parse_expression(edit input, @slots)
+}
+
+fn Compiler.next_line(self, edit input: Scanner) -> Int {
+  _ = input.skip_to_token()
+  @lines.line_at(input.offset())
+}
+
+fn Compiler.slot(edit self, name: Str) -> Size { @slots.get_or_insert(name, @slots.size) }
+
+fn Compiler.emit(edit self, line: Int, take action: Action) {
+  @code.push(Instruction { line, action })
+}
+
+// Holds a place for an instruction whose target isn't known yet, and returns its position.
+fn Compiler.reserve(edit self, line: Int) -> Size {
+  position = @code.size
+  @emit(line, :jump(position))
+  position
+}

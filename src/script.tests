@@ -1,0 +1,52 @@
+const every_statement = `
+  session a after 5 {  # a comment
+    for i in 1 to 2 { read x = k[i] exclusive; write k[i] = x }
+    while x { delete k }
+    if x { commit } else if i { abort } else { print "x is", x }
+  }
+  session b {}
+  `
+
+fn mistake(text: Str) -> Text {
+  _ = parse(text) catch e { return "{e.line}:{e.column}: {e.message}" }
+  "none"
+}
+
+fn target(action: Action) -> Size? {
+  match action {
+    :branch(_, to) | :jump(to) | :enter_loop(_, _, _, to) | :repeat_loop(_, to) => to
+    else => none
+  }
+}
+
+test "blocks become jumps" {
+  [a, b] = parse(every_statement) else panic("expected two sessions")
+  expect (a.name, a.delay, a.variable_count) == ("a", 5, 3)
+  expect a.code.map(step => step.line) == [2, 2, 2, 2, 3, 3, 3, 4, 4, 4, 4, 4, 4, 4]
+  expect a.code.filter_map(step => target(step.action)) == [4, 1, 7, 4, 10, 14, 13, 14]
+  expect b == Program { name: "b", delay: 0, code: [], variable_count: 0 }
+}
+
+test "a mistake is reported where it is" {
+  expect mistake("") == "none"
+  expect mistake("x = 1") == "1:1: expected `session`"
+  expect mistake("session a \{}\nsession a \{}") == "2:1: there's already a session `a`"
+  expect mistake("session a \{\n  x = 1\n") == "3:1: expected `}`"
+  expect mistake("session a \{ x = x + 1 }") == "1:17: no variable `x` is set above"
+  expect mistake("session a \{ x = 1 } session b \{ print x }")
+    == "1:39: no variable `x` is set above"
+  expect mistake("session a \{ print \"a\n\" }") == "1:21: expected a closing quote"
+  expect mistake("session a \{ for i in 1..3 \{} }") == "1:23: expected `to`"
+  expect mistake("session a \{ else \{} }") == "1:13: expected a statement, but found `else`"
+  expect mistake("session a \{" + "if 1 \{".repeat(100_000)).ends_with("this is nested too deeply")
+}
+
+test "a damaged script is refused, or has only targets inside its code" (at: u16, byte: Ascii?) {
+  var text = copy every_statement.bytes
+  index = Int(at) % text.size
+  if byte is some(new_byte) { text[index] = new_byte } else { text.truncate(index) }
+  programs = parse(text.utf8_lossy()) catch _ { return }
+  for program in programs {
+    expect program.code.filter_map(step => target(step.action)).all(to => to <= program.code.size)
+  }
+}
