@@ -6,7 +6,7 @@ fn key(name: Str) -> Key { Key { name } }
 fn run_alone(statements: Str) -> (Transaction, Step) {
   program = script.parse("session a \{ {statements} }")[0]
   committed = Map.of_pairs([(key("ten"), 10)])
-  var work = Transaction.new(0, List.filled(program.variable_count, 0))
+  var work = Transaction.new(0, List.filled(program.variable_count, 0), 0)
   loop {
     match step(program.code, edit work, committed) {
       :ran => {}

@@ -1,0 +1,95 @@
+type Index = Int where 0 <= it <= 3
+type Limit = Int where 0 <= it <= 4
+
+type Move = read_key(Index) | write_key(Index, Int?) | print | give_up(Index, is_exclusive: Bool)
+
+fn item(index: Int) -> Key { Key { name: "item", indexes: [index] } }
+
+fn Transaction.lock(edit self, key: Key, mode: Mode) {
+  if not @has_lock(key, mode) { @acquire(key, mode) }
+}
+
+fn Transaction.finish_step(edit self) {
+  @position += 2
+  @variables[0] -= 1
+  @count_step()
+}
+
+fn Transaction.is_in_state_of(self, other: Transaction) -> Bool {
+  (@position, @variables, @steps, @holds, @printed)
+    == (other.position, other.variables, other.steps, other.holds, other.printed)
+}
+
+// Locks and writes item[0], item[1] and so on, one in each step.
+fn sweep(count: Int, limit: Size) -> Transaction {
+  var work = Transaction.new(0, [0], limit)
+  for index in 0..count {
+    work.lock(item(index), :exclusive)
+    work.write_key(item(index), index)
+    work.finish_step()
+  }
+
+  work
+}
+
+test "a rewind matches a whole copy made at that step" (moves: List<Move>, limit: Limit) {
+  var work = Transaction.new(3, [0], limit)
+  var copies: List<Transaction> = [work]  // one for each number of steps
+  for move in moves {
+    match move {
+      :read_key(index) => work.lock(item(index), :shared)
+      :write_key(index, value) => {
+        work.lock(item(index), :exclusive)
+        work.write_key(item(index), value)
+      }
+      :print => work.print("line {work.steps}")
+      :give_up(index, is_exclusive) => {
+        wanted: Mode = if is_exclusive { :exclusive } else { :shared }
+        blocking: Mode = if is_exclusive { :shared } else { :exclusive }
+        latest = work.savepoints.find_last_where(point => {
+          not copies[point.steps].has_lock(item(index), blocking)
+        })
+
+        target = work.latest_savepoint_freeing(item(index), wanted)
+        expect target == latest
+
+        (before, steps) = (copy work.holds, work.savepoints[target].steps)
+        changed = work.rewind(target)
+        expect work.is_in_state_of(copies[steps])
+        expect before.all((key, hold) => changed.has(key) or work.hold(key) == hold)
+        copies.truncate(steps + 1)
+        continue
+      }
+    }
+
+    work.finish_step()
+    copies.push(work)
+    expect work.savepoints.size <= limit + 1
+  }
+}
+
+test "giving way to a reader undoes the upgrade, and keeps the shared lock" {
+  var work = sweep(1, 4)
+  work.lock(item(7), :shared)
+  work.finish_step()
+  work.lock(item(7), :exclusive)
+  work.write_key(item(7), 70)
+  work.write_key(item(0), 99)
+  work.finish_step()
+
+  expect work.latest_savepoint_freeing(item(7), :exclusive) == 1
+  _ = work.rewind(work.latest_savepoint_freeing(item(7), :shared))
+  expect work.holds == Map.of_pairs([(item(0), Hold.written(0)), (item(7), Hold.locked(:shared))])
+}
+
+test "the savepoints stay spread over a long transaction" {
+  (count, limit) = (each(10, 100, 1000), each(2, 5, 16))
+  work = sweep(count, limit)
+  expect work.savepoints.size == min(limit + 1, count)
+  for index in 0..count {
+    kept = work.savepoints[work.latest_savepoint_freeing(item(index), :shared)].steps
+    expect 0 <= index - kept <= 2 * count / limit
+  }
+
+  expect work.savepoints.last()?.steps == count - 1
+}
