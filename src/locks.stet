@@ -1,4 +1,8 @@
 // Locks on keys. A transaction keeps its locks until it ends or is rewound.
+import ./keys { Key }
+
+// Transactions are numbered as they begin, so a lower id is an older one. A rewind keeps the id.
+pub type TransactionId = distinct Int
 
 // How strongly a key is locked.
 pub table Mode | strength: Int {
@@ -13,4 +17,79 @@ pub table are_compatible(a: Mode, b: Mode) -> Bool {
   _         | :unlocked => true
   :shared   | :shared   => true
   _         | _         => false
+}
+
+pub data Request { owner: TransactionId, mode: Mode }
+
+// The lock on one key. All of its holders have the same mode, and its waiters are oldest first.
+type Lock { mode: Mode = :shared, holders: Set<TransactionId> = Set(), waiters: List<Request> = [] }
+
+// Only `grant` gives out locks, so call it after each of the other changes.
+pub type LockTable { locks: Map<Key, Lock> = Map() }
+
+pub fn LockTable.new() -> LockTable { LockTable {} }
+
+pub fn LockTable.mode(self, key: Key, owner: TransactionId) -> Mode {
+  if @locks.get(key) is some(lock) and lock.holders.has(owner) { lock.mode } else { :unlocked }
+}
+
+pub fn LockTable.request(edit self, key: Key, request: Request) {
+  edit waiters = @locks.get_or_insert(key, Lock {}).waiters
+  waiters.insert(waiters.partition_point(other => other.owner < request.owner), request)
+}
+
+pub fn LockTable.withdraw(edit self, key: Key, owner: TransactionId) {
+  @locks[key].waiters.retain(waiter => waiter.owner != owner)
+}
+
+// Lowers an owner's lock to this mode. It does nothing if the lock is no stronger than that.
+pub fn LockTable.weaken(edit self, key: Key, owner: TransactionId, mode: Mode) {
+  if @mode(key, owner).strength <= mode.strength { return }
+  edit lock = @locks[key]
+  if mode is :unlocked { lock.holders.swap_remove(owner) } else { lock.mode = mode }
+}
+
+// Grants and returns every request on this key that has nothing left to wait for.
+pub fn LockTable.grant(edit self, key: Key) -> List<Request> {
+  edit lock = @locks.get(key) else return []
+  granted = lock.grant()
+  if lock.holders.is_empty() { @locks.swap_remove(key) }
+  granted
+}
+
+// Returns the transactions whose locks rule out this request.
+pub fn LockTable.conflicting_holders(self, key: Key, request: Request) -> List<TransactionId> {
+  lock = @locks[key]
+  if are_compatible(lock.mode, request.mode) { return [] }
+  lock.holders.filter_map(holder => if holder != request.owner { holder } else { none })
+}
+
+// Returns the waiters that this request may not pass. A reader stays behind older writers, or else
+// a stream of readers could keep a writer out for ever.
+pub fn LockTable.waiters_ahead(self, key: Key, request: Request) -> List<TransactionId> {
+  if request.mode is :exclusive { return [] }
+  @locks[key].waiters.filter_map(other => {
+    if other.owner < request.owner and other.mode is :exclusive { other.owner } else { none }
+  })
+}
+
+fn Lock.grant(edit self) -> List<Request> {
+  var granted = List<Request>(), is_writer_waiting = false
+  for request in replace(edit @waiters, []) {
+    if @has_room_for(request) and (request.mode is :exclusive or not is_writer_waiting) {
+      @holders.add(request.owner)
+      @mode = request.mode
+      granted.push(request)
+    } else {
+      if request.mode is :exclusive { is_writer_waiting = true }
+      @waiters.push(request)
+    }
+  }
+
+  granted
+}
+
+fn Lock.has_room_for(self, request: Request) -> Bool {
+  other_holders = @holders.size - Int(@holders.has(request.owner))
+  other_holders == 0 or are_compatible(@mode, request.mode)
 }
