@@ -1,0 +1,37 @@
+// Returns the waiters of the circle through 0, in a graph of (waiter, blocker) pairs.
+fn circle(edges: [(Int, Int)]) -> List<Int>? {
+  waits = edges.map(((waiter, blocker)) => {
+    Wait { waiter: TransactionId(waiter), blocker: TransactionId(blocker), reason: :gave_way }
+  })
+
+  found = try find_circle(TransactionId(0), id => waits.filter(wait => wait.waiter == id))
+  found.map(wait => Int(wait.waiter))
+}
+
+// The position of each loss is its member's id.
+fn victim(losses: [Int?]) -> Int? {
+  members = List.filled_by(losses.size, id => Member {
+    id: TransactionId(id),
+    steps: 100,
+    rewind: losses[id].map(steps_lost => Rewind { savepoint: 1, steps_lost }),
+  })
+
+  expect choose_victim(members) == choose_victim(members.reversed())
+  choose_victim(members).map(member => Int(member.id))
+}
+
+test "the shortest circle through the start is found" {
+  expect circle([(0, 1), (1, 2), (2, 0)]) == [0, 1, 2]
+  expect circle([(0, 1), (1, 2), (2, 0), (0, 3), (3, 0)]) == [0, 3]
+  expect circle([(0, 1), (0, 2), (1, 3), (2, 3)]) is none
+  expect circle([(0, 1), (1, 2), (2, 1)]) is none
+}
+
+test "the cheapest is the victim, unless it's the oldest" {
+  expect victim([1, 50, 20, 30]) == 2
+  expect victim([0, 99]) == 1
+  expect victim([5, none, 9]) == 2
+  expect victim([none, 5, 9]) == 1
+}
+
+test "of two that would lose the same, the younger gives way" { expect victim([7, 7, 7, 8]) == 2 }
