@@ -1,6 +1,7 @@
 // Finds transactions that wait in a circle, and chooses which of them gives way.
 import ./keys { Key }
 import ./locks { Mode, TransactionId }
+import ./transaction { Transaction }
 
 pub data Wait { waiter: TransactionId, blocker: TransactionId, reason: Reason }
 
@@ -36,6 +37,17 @@ fn path_ending_in(last: Wait, reached_by: Map<TransactionId, Wait>) -> List<Wait
   var path: List<Wait> = [last]
   while reached_by.get(path[path.size - 1].waiter) is some(wait) { path.push(wait) }
   path.reversed()
+}
+
+// Works out how far the blocker of this wait would have to rewind. `work` is its transaction.
+pub fn assess(wait: Wait, work: Transaction) -> Member {
+  var member = Member { id: wait.blocker, steps: work.steps, rewind: none }
+  if wait.reason is :held(key, wanted) {
+    savepoint = work.latest_savepoint_freeing(key, wanted)
+    member.rewind = Rewind { savepoint, steps_lost: work.steps - work.savepoints[savepoint].steps }
+  }
+
+  member
 }
 
 // Returns the member that loses the fewest steps, and the youngest of those if there's a tie. It's

@@ -1,0 +1,259 @@
+// Interleaves the sessions of a script, and breaks their deadlocks. It uses no files: it reads the
+// committed values that it's given, and reports each commit for its caller to save.
+import random
+import ./deadlock { Member, Rewind, Wait }
+import ./expressions { Fault }
+import ./interpreter
+import ./keys { Change, Key, Values }
+import ./locks { LockTable, Mode, Request, TransactionId }
+import ./script { Program }
+import ./transaction { Transaction }
+
+// With a limit of 0, every victim restarts. With no seed, the sessions take turns in order.
+pub data Settings { savepoint_limit: Size, seed: Int? = none }
+
+pub type Event = ended(Ending) | deadlock(Deadlock)
+
+pub data Ending { session: Text, outcome: Outcome, steps: Size, printed: List<Text> }
+
+pub type Outcome = committed(List<Change>) | aborted | failed(line: Int, Fault)
+
+// `members[i]` is the blocker of `waits[i]`, and `line` is where the victim will resume.
+pub data Deadlock {
+  waits: List<Wait>,
+  members: List<Member>,
+  names: Map<TransactionId, Text>,
+  victim: TransactionId,
+  line: Int,
+}
+
+pub data Totals {
+  steps: Int = 0,  // including those that were lost
+  commits: Int = 0,
+  aborts: Int = 0,
+  failures: Int = 0,
+  deadlocks: Int = 0,
+  steps_lost: Int = 0,
+  steps_lost_by_restarts: Int = 0,  // if the same victims had gone back to their starts
+}
+
+type State = ready | wants(Key, Mode) | gave_way(to: TransactionId)
+
+// The current transaction of a session. `victims` are those that have given way to it.
+type Running {
+  session: Size,
+  work: Transaction,
+  state: State = :ready,
+  victims: List<TransactionId> = [],
+}
+
+pub type Engine {
+  pub readonly totals: Totals = Totals {},
+  programs: [Program],
+  savepoint_limit: Size,
+  rng: random.Rng?,
+  not_joined: List<Size>,  // The next session to join is last.
+  running: Map<TransactionId, Running> = Map(),
+  ready: Deque<TransactionId> = Deque(),
+  locks: LockTable = LockTable.new(),
+  transactions_begun: Int = 0,
+}
+
+pub fn Engine.new(programs: [Program], settings: Settings) -> Engine {
+  sessions = List.filled_by(programs.size, session => Size(session))
+  Engine {
+    programs,
+    savepoint_limit: settings.savepoint_limit,
+    rng: settings.seed.map(seed => random.new(seed)),
+    not_joined: sessions.sorted_by(session => programs[session].delay).reversed(),
+  }
+}
+
+pub fn Engine.is_finished(self) -> Bool { @running.is_empty() and @not_joined.is_empty() }
+
+// Gives one session a turn. A commit's changes have to be in `committed` by the next turn, since
+// its locks are already released.
+pub fn Engine.turn(edit self, committed: Values) -> List<Event> {
+  require not @is_finished()
+
+  @join_sessions()
+  id = @next_ready()
+  edit running = @running[id]
+  code = @programs[running.session].code
+  step = interpreter.step(code, edit running.work, committed) catch fault {
+    return [@end(id, :failed(code[running.work.position].line, fault))]
+  }
+
+  if step is :ran | :committed | :aborted { @totals.steps += 1 }
+  match step {
+    :ran => {
+      @ready.push_back(id)
+      []
+    }
+    :needs_lock(key, mode) => @request_lock(id, key, mode)
+    :committed => [@end(id, :committed(@running[id].work.changes()))]
+    :aborted => [@end(id, :aborted)]
+    :reached_end => @finish_session(id)
+  }
+}
+
+// If nobody is running, the sessions that are due next join early.
+fn Engine.join_sessions(edit self) {
+  first = @not_joined.last() else return
+  now = if @running.is_empty() { max(@totals.steps, @programs[first].delay) } else { @totals.steps }
+  while @not_joined.last() is some(session) and @programs[session].delay <= now {
+    @not_joined.pop()
+    @begin(session, 0, List.filled(@programs[session].variable_count, 0))
+  }
+}
+
+fn Engine.begin(edit self, session: Size, position: Size, variables: [Int]) {
+  id = TransactionId(@transactions_begun)
+  @transactions_begun += 1
+  @running[id] = Running { session, work: Transaction.new(position, variables, @savepoint_limit) }
+  @ready.push_back(id)
+}
+
+fn Engine.next_ready(edit self) -> TransactionId {
+  first = @ready.pop_front() else panic("every circle is broken, so somebody can run")
+  if edit @rng is some(rng) {
+    place = rng.below(@ready.size + 1)
+    if place < @ready.size { return replace(edit @ready[place], first) }
+  }
+
+  first
+}
+
+fn Engine.wake(edit self, id: TransactionId) {
+  @running[id].state = :ready
+  @ready.push_back(id)
+}
+
+// The end of a session commits, unless its last transaction neither locked nor printed anything.
+fn Engine.finish_session(edit self, id: TransactionId) -> List<Event> {
+  ended = @release(id)
+  if ended.work.holds.is_empty() and ended.work.printed.is_empty() { return [] }
+  [@record_ending(ended, :committed(ended.work.changes()))]
+}
+
+// Ends a transaction, and begins its session's next one unless it failed.
+fn Engine.end(edit self, id: TransactionId, take outcome: Outcome) -> Event {
+  ended = @release(id)
+  if outcome is not :failed(_, _) {
+    @begin(ended.session, ended.work.position, ended.work.variables)
+  }
+
+  @record_ending(ended, outcome)
+}
+
+fn Engine.record_ending(edit self, ended: Running, take outcome: Outcome) -> Event {
+  match outcome {
+    :committed(_) => @totals.commits += 1
+    :aborted => @totals.aborts += 1
+    :failed(_, _) => @totals.failures += 1
+  }
+
+  session = @programs[ended.session].name
+  :ended(Ending { session, outcome, steps: ended.work.steps, printed: ended.work.printed })
+}
+
+// Removes a transaction, and wakes those that were only waiting for it.
+fn Engine.release(edit self, id: TransactionId) -> Running {
+  ended = @running.swap_remove(id) else panic("only a running transaction has turns")
+  for key, _ in ended.work.holds {
+    @locks.weaken(key, id, :unlocked)
+    @grant(key)
+  }
+
+  for victim in ended.victims {
+    // It may have given way to another transaction since.
+    if @running.get(victim)?.state == :gave_way(id) { @wake(victim) }
+  }
+
+  ended
+}
+
+fn Engine.grant(edit self, key: Key) {
+  for request in @locks.grant(key) {
+    @running[request.owner].work.acquire(key, request.mode)
+    @wake(request.owner)
+  }
+}
+
+fn Engine.request_lock(edit self, id: TransactionId, key: Key, mode: Mode) -> List<Event> {
+  @running[id].state = :wants(key, mode)
+  @locks.request(key, Request { owner: id, mode })
+  @grant(key)
+  if @running[id].state is :ready { [] } else { @break_deadlocks(id) }
+}
+
+// A new circle has to pass through the transaction that just began to wait, or through a victim,
+// which now waits for the oldest.
+fn Engine.break_deadlocks(edit self, waiter: TransactionId) -> List<Event> {
+  var events = List<Event>(), suspects: List<TransactionId> = [waiter]
+  while suspects.pop() is some(suspect) {
+    circle = deadlock.find_circle(suspect, id => @waits_of(id)) else continue
+    broken = @break_circle(circle)
+    suspects.push(broken.victim)
+    suspects.push(suspect)
+    events.push(:deadlock(broken))
+  }
+
+  events
+}
+
+fn Engine.waits_of(self, waiter: TransactionId) -> List<Wait> {
+  match @running[waiter].state {
+    :ready => []
+    :gave_way(blocker) => [Wait { waiter, blocker, reason: :gave_way }]
+    :wants(key, mode) => {
+      request = Request { owner: waiter, mode }
+      holders = @locks.conflicting_holders(key, request)
+      ahead = @locks.waiters_ahead(key, request)
+      holders.map(blocker => Wait { waiter, blocker, reason: :held(key, mode) })
+        + ahead.map(blocker => Wait { waiter, blocker, reason: :queued(key) })
+    }
+  }
+}
+
+fn Engine.break_circle(edit self, waits: [Wait]) -> Deadlock {
+  members = waits.map(wait => deadlock.assess(wait, @running[wait.blocker].work))
+  victim = deadlock.choose_victim(members) else panic("the youngest holds a contested lock")
+  rewind = victim.rewind else panic("a victim has a rewind")
+  oldest = members.map(member => member.id).min() else panic("a circle isn't empty")
+
+  @totals.deadlocks += 1
+  @totals.steps_lost += rewind.steps_lost
+
+  // A victim that hasn't resumed yet has already been counted as losing everything.
+  if @running[victim.id].state is not :gave_way(_) {
+    @totals.steps_lost_by_restarts += victim.steps
+  }
+
+  @give_way(victim.id, rewind.savepoint, oldest)
+  rewound = @running[victim.id]
+  Deadlock {
+    waits,
+    members,
+    names: Map.of(members, member => (member.id, @programs[@running[member.id].session].name)),
+    victim: victim.id,
+    line: @programs[rewound.session].code[rewound.work.position].line,
+  }
+}
+
+// Rewinds the victim, and parks it until the oldest ends. A victim that resumed at once could take
+// its locks back, and two transactions could then rewind each other for ever.
+fn Engine.give_way(edit self, victim: TransactionId, savepoint: Size, oldest: TransactionId) {
+  var keys = @running[victim].work.rewind(savepoint)
+  for key in keys {
+    @locks.weaken(key, victim, @running[victim].work.hold(key).mode())
+  }
+
+  if replace(edit @running[victim].state, :gave_way(oldest)) is :wants(key, _) {
+    @locks.withdraw(key, victim)
+    keys.push(key)
+  }
+
+  @running[oldest].victims.push(victim)
+  for key in keys { @grant(key) }
+}
