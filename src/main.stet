@@ -3,39 +3,106 @@ import cli
 import error
 import io
 import system
-import ./store
+import ./engine { Ending, Engine, Settings }
+import ./report
+import ./script { Program }
+import ./store { Store }
 
 // Runs interleaved transactions, and breaks their deadlocks by rewinding one just enough.
 type Command =
-  | show(database: cli.File)  // print every key and its value
+  | run(database: cli.File, script: cli.FileOrDash, Options)  // run a script, and save its commits
+  | show(database: cli.File)                                  // print every key and its value
+
+data Options {
+  savepoints: Size = 16,  // the most that a transaction keeps
+  seed: Int?,             // interleave at random, and not in turn
+  quiet: Bool,            // don't list the commits, aborts and deadlocks
+}
 
 Command is cli.Cli
+Options is cli.Cli { quiet as "-q --quiet" }
 
-fn show(database: Path) {
-  for (key, value) in store.load(database).into_list().sorted_by(entry => entry.0) {
-    Console.print("{key} = {value}")
+const session_failed: u8 = 1
+const bad_script: u8 = 2
+const database_failed: u8 = 3
+
+// Ends a command with a message.
+data Stop { exit_code: u8, message: Text }
+
+fn Options.settings(self) -> Settings { Settings { savepoint_limit: @savepoints, seed: @seed } }
+
+fn read_script(file: cli.FileOrDash) -> List<Program> {
+  bytes = io.reader_or_stdin(file.path()).read_all() catch e {
+    fail Stop { exit_code: bad_script, message: "{e.unquoted()}" }
+  }
+
+  text = bytes.utf8()
+    else fail Stop { exit_code: bad_script, message: "{file.text()}: it isn't UTF-8" }
+  script.parse(text) catch e {
+    fail Stop { exit_code: bad_script, message: "{file.text()}:{e.line}:{e.column}: {e.message}" }
   }
 }
 
-fn report_error(exit_code: u8, message: Str) -> u8 {
-  io.report(exit_code, "rewind: {system.unquoted_line(message)}")
-}
-
-fn report_database_error(database: cli.File, failure: error.Error) -> u8 {
+fn database_stop(database: cli.File, failure: error.Error) -> Stop {
   reason = match failure.cause {
     :missing => "there's no database there"
     :busy => "another run is using the database"
     else => "{failure.reason}"
   }
 
-  report_error(3, "{database.text()}: {reason}")
+  Stop { exit_code: database_failed, message: "{database.text()}: {reason}" }
+}
+
+fn run(database: cli.File, programs: [Program], options: Options) -> u8 {
+  var saved = store.open(database.path()) catch e { fail database_stop(database, e) }
+  var sessions = Engine.new(programs, options.settings())
+  while not sessions.is_finished() {
+    for event in sessions.turn(saved.values) {
+      match event {
+        :deadlock(broken) => if not options.quiet { print_lines(report.deadlock_lines(broken)) }
+        :ended(ending) => conclude(edit saved, ending, options.quiet) catch e {
+          var stop = database_stop(database, e)
+          verdict = if e.had_no_effect() { "wasn't saved" } else { "may not have been saved" }
+          stop.message.add(". The commit of {ending.session} {verdict}")
+          fail stop
+        }
+      }
+    }
+  }
+
+  print_lines(report.summary_lines(sessions.totals))
+  if sessions.totals.failures > 0 { session_failed } else { 0 }
+}
+
+// Saves a transaction if it committed, and only then tells the user about it.
+fn conclude(edit saved: Store, ending: Ending, is_quiet: Bool) {
+  if ending.outcome is :committed(changes) { saved.commit(changes) }
+  for line in ending.printed { Console.print("{ending.session}: {line}") }
+  if not is_quiet or ending.outcome is :failed(_, _) { Console.print(report.ending_line(ending)) }
+  _ = Stdout.flush()
+}
+
+fn show(database: cli.File) -> u8 {
+  values = store.load(database.path()) catch e { fail database_stop(database, e) }
+  for (key, value) in values.into_list().sorted_by(entry => entry.0) {
+    Console.print("{key} = {value}")
+  }
+
+  0
+}
+
+fn print_lines(lines: [Text]) {
+  for line in lines { Console.print(line) }
 }
 
 fn main() -> u8 {
   command = cli.read<Command>("rewind") catch e { return cli.report(e) }
-  match command {
-    :show(database) => show(database.path()) catch e { return report_database_error(database, e) }
+  {
+    match command {
+      :run(database, file, options) => run(database, read_script(file), options)
+      :show(database) => show(database)
+    }
+  } catch stop {
+    io.report(stop.exit_code, "rewind: {system.unquoted_line(stop.message)}")
   }
-
-  0
 }

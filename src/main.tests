@@ -1,11 +1,96 @@
 // These tests run the real main on a simulated machine.
 import server/scenarios { CommandResult, run_command }
 
-fn with_tool(scene: fn()) { scenarios.run(main, autostart: false, scene) }
+const setup: [u8] = embed "../examples/setup.txt"
+const interest: [u8] = embed "../examples/interest.txt"
 
-test "a missing database is an error" with scenarios {
+// Runs a test's commands on a machine with the example scripts, and an empty database in db.
+fn with_tool(scene: fn()) {
+  scenarios.run(main, autostart: false, files: [("setup", setup), ("interest", interest)], () => {
+    expect run_command("run db -").exit_code == 0
+    scene()
+  })
+}
+
+fn printed(lines: Str) -> CommandResult { CommandResult { stdout: "{lines}\n" } }
+
+fn refused(exit_code: Int, message: Str) -> CommandResult {
+  CommandResult { exit_code, stderr: "rewind: {message}\n" }
+}
+
+test "the example reports each rewind, and the steps saved" with scenarios {
   with_tool(() => {
-    expect run_command("show db")
-      == CommandResult { exit_code: 3, stderr: "rewind: db: there's no database there\n" }
+    expect run_command("run db setup -q")
+      == printed("2,001 steps, 0 deadlocks: 1 committed, 0 aborted, 0 failed")
+    expect run_command("run db interest") == printed(`
+      deadlock: interest waits for fees on account[557], fees waits for interest on account[556]
+        interest is the oldest
+        fees rewinds to line 12, and loses 4 of 1,778 steps
+      deadlock: interest waits for fees on account[558], fees has given way to interest
+        interest is the oldest
+        fees rewinds to line 12, and loses 148 of 1,774 steps
+      deadlock: interest waits for fees on account[595], fees has given way to interest
+        interest is the oldest
+        fees rewinds to line 12, and loses 128 of 1,626 steps
+      interest committed 600 writes after 1,801 steps
+      fees: took 1000
+      fees committed 501 writes after 2,004 steps
+      4,085 steps, 3 deadlocks: 2 committed, 0 aborted, 0 failed
+      rewinds lost 280 steps where full restarts would have lost 1,778: 1,498 steps saved
+      `)
+
+    accounts = List.filled_by(1000, index => {
+      number = index + 1
+      "account[{number}] = {if number <= 500 { 505 } else if number <= 600 { 503 } else { 498 }}\n"
+    })
+
+    expect run_command("show db") == printed("{accounts.join("")}income = 1000")
+  })
+}
+
+test "the report says what each member of a circle would lose" with scenarios {
+  text = `
+    session a { for i in 1 to 5 {} write k = 1 }
+    session b { read x = k; for i in 1 to 20 {} write j = 2 }
+    session c { write j = 3; for i in 1 to 10 {} read x = k }
+    `
+  with_tool(() => {
+    lines = run_command("run db -", input: text).stdout.lines().map(line => "{line}")
+    expect lines[..4] == [
+      "deadlock: b waits for c on j, c queues behind a on k, a waits for b on k",
+      "  a is the oldest",
+      "  b would lose 22 of 22 steps",
+      "  c rewinds to line 3, and loses 12 of 12 steps",
+    ]
+  })
+}
+
+test "a session that fails loses only its open transaction" with scenarios {
+  text = "session a \{ write k = 1; commit; write k = 2; abort\n write j = 3; print 4; x = 1 / 0 }"
+  with_tool(() => {
+    expect run_command("run db -", input: text) == CommandResult {
+      exit_code: 1,
+      stdout: `
+        a committed 1 write after 2 steps
+        a aborted after 2 steps
+        a: 4
+        a failed at line 2: division by zero
+        6 steps, 0 deadlocks: 1 committed, 1 aborted, 1 failed
+
+        `,
+    }
+
+    expect run_command("show db") == printed("k = 1")
+  })
+}
+
+test "a bad script or option runs nothing, and makes no database" with scenarios {
+  with_tool(() => {
+    expect run_command("run new -", input: "session a \{ write k = 1; commit; write }")
+      == refused(2, "-:1:40: expected a key")
+    expect run_command("run new -", input: [0xff]) == refused(2, "-: it isn't UTF-8")
+    expect run_command("run new nothing") == refused(2, "nothing: no such file or folder")
+    expect run_command("run new setup --savepoints=-1").exit_code == 2
+    expect run_command("show new") == refused(3, "new: there's no database there")
   })
 }
