@@ -1,3 +1,5 @@
+import ./model
+
 // What a run did. `log` has its endings and rewinds in order.
 data Run { log: List<Text>, values: Text, totals: Totals }
 
@@ -110,4 +112,40 @@ test "a session joins early if nobody is running" {
   expect run("session a after 900 \{ print 1 } session b after 500 \{ print 2 }").log
     == ["b 2", "a 1"]
   expect run("").log == [] and run("session a \{}").log == []
+}
+
+// Each script is run with several limits, in turn and at random.
+fn settings_for(seed: Int) -> Settings {
+  Settings {
+    savepoint_limit: [0, 1, 2, 3, 50][seed % 5],
+    seed: if seed % 2 == 0 { seed } else { none },
+  }
+}
+
+const max_turns = 20_000  // No random script needs a tenth of this.
+
+test "a run is the same as its transactions one after another" {
+  batch = each(0..10)
+  for seed in batch * 100..batch * 100 + 100 {
+    var serial = model.generate(seed), values = Values(), turns = 0
+    programs = script.parse(serial.text)
+    var engine = Engine.new(programs, settings_for(seed))
+    while not engine.is_finished() {
+      turns += 1
+      expect turns < max_turns
+      for event in engine.turn(values) {
+        :ended(ending) = event else continue
+        expected = serial.run_transaction(ending.session)
+        expect ending.printed == expected.printed
+        expect (ending.outcome is :aborted) == expected.is_aborted
+        if ending.outcome is :committed(changes) { keys.apply(edit values, changes) }
+        expect Map.of_pairs(values.map((key, value) => (key.indexes[0], value))) == serial.values
+      }
+    }
+
+    // Whatever wasn't reported did nothing.
+    for name in serial.names() {
+      expect serial.run_transaction(name) == model.Serial {} and serial.is_done(name)
+    }
+  }
 }

@@ -1,0 +1,134 @@
+// Random scripts, and a plain interpreter that runs their transactions one after another. It has
+// no locks or savepoints, and shares no code with the engine.
+import random
+
+const key_count = 5
+const data_variables = 3  // v0 to v2 hold data, and v3 and v4 count the loops.
+const variable_count = 5
+
+type Place = fixed(Int) | by_variable(Int)
+
+type Statement =
+  | load(variable: Int, Place, is_exclusive: Bool)
+  | store(Place, variable: Int)
+  | delete(Place)
+  | set(variable: Int, value: Int)
+  | mix(variable: Int, other: Int)
+  | print(variable: Int)
+  | repeat(variable: Int, count: Int, List<Statement>)
+  | if_even(variable: Int, List<Statement>, List<Statement>)
+  | commit
+  | abort
+
+// `pending` has the next statement last.
+type Session { pending: List<Statement>, variables: List<Int> = List.filled(variable_count, 0) }
+
+pub type Model {
+  pub readonly text: Text,
+  pub readonly values: Map<Int, Int> = Map(),
+  sessions: Map<Text, Session> = Map(),
+}
+
+pub data Serial { is_aborted: Bool = false, printed: List<Text> = [], touches_keys: Bool = false }
+
+pub fn generate(seed: Int) -> Model {
+  var rng = random.new(seed), model = Model { text: "" }
+  for number in 0..2 + rng.below(5) {
+    body = random_block(edit rng, 0)
+    start = List.filled_by(variable_count, variable => Statement.set(variable, number + variable))
+    model.text.add("session s{number} after {rng.below(3) * 10} {block_text(start + body)}\n")
+    model.sessions["s{number}"] = Session { pending: (start + body).reversed() }
+  }
+
+  model
+}
+
+fn random_block(edit rng: random.Rng, depth: Int) -> List<Statement> {
+  var block = List<Statement>()
+  for _ in 0..rng.below(if depth == 0 { 14 } else { 5 }) {
+    (variable, source) = (rng.below(data_variables), rng.below(variable_count))
+    place: Place = if rng.chance(0.6) { :fixed(rng.below(key_count)) } else { :by_variable(source) }
+    block.push(match rng.below(if depth < 2 { 30 } else { 25 }) {
+      0..=8 => :load(variable, place, rng.chance(0.2))
+      9..=14 => :store(place, variable)
+      15 => :delete(place)
+      16..=19 => :mix(variable, source)
+      20..=22 => :print(source)
+      23 => :commit
+      24 => if rng.chance(0.5) { :commit } else { :abort }
+      25..=27 =>
+        :repeat(data_variables + depth, 1 + rng.below(4), random_block(edit rng, depth + 1))
+      else =>
+        :if_even(variable, random_block(edit rng, depth + 1), random_block(edit rng, depth + 1))
+    })
+  }
+
+  block
+}
+
+fn block_text(block: [Statement]) -> Text {
+  lines = block.map(statement => match statement {
+    :load(v, place, is_exclusive) => {
+      "read v{v} = {place_text(place)}{if is_exclusive { " exclusive" } else { "" }}"
+    }
+    :store(place, v) => "write {place_text(place)} = v{v} + 1"
+    :delete(place) => "delete {place_text(place)}"
+    :set(v, value) => "v{v} = {value}"
+    :mix(v, other) => "v{v} = (v{v} * 31 + v{other}) % 1009"
+    :print(v) => "print v{v}"
+    :repeat(v, count, body) => "for v{v} in 1 to {count} {block_text(body)}"
+    :if_even(v, yes, no) => "if v{v} % 2 == 0 {block_text(yes)} else {block_text(no)}"
+    :commit => "commit"
+    :abort => "abort"
+  })
+
+  "\{\n{lines.join("\n")}\n}"
+}
+
+fn place_text(place: Place) -> Text {
+  match place {
+    :fixed(index) => "k[{index}]"
+    :by_variable(v) => "k[v{v} % {key_count}]"
+  }
+}
+
+fn index_of(place: Place, variables: [Int]) -> Int {
+  match place {
+    :fixed(index) => index
+    :by_variable(v) => variables[v] % key_count
+  }
+}
+
+pub fn Model.names(self) -> List<Text> { @sessions.keys() }
+
+pub fn Model.is_done(self, name: Str) -> Bool { @sessions[name].pending.is_empty() }
+
+// Runs a session's next transaction from its start to its end.
+pub fn Model.run_transaction(edit self, name: Str) -> Serial {
+  edit session = @sessions[name]
+  var values = @values, serial = Serial {}
+  while session.pending.pop() is some(statement) {
+    if statement is :load(_, _, _) | :store(_, _) | :delete(_) { serial.touches_keys = true }
+    edit variables = session.variables
+    match statement {
+      :load(v, place, _) => variables[v] = values.get(index_of(place, variables)) else 0
+      :store(place, v) => values[index_of(place, variables)] = variables[v] + 1
+      :delete(place) => _ = values.swap_remove(index_of(place, variables))
+      :set(v, value) => variables[v] = value
+      :mix(v, other) => variables[v] = (variables[v] * 31 + variables[other]) % 1009
+      :print(v) => serial.printed.push("{variables[v]}")
+      :repeat(v, count, body) => for round in reverse 1..count + 1 {
+        session.pending.append(body.reversed())
+        session.pending.push(:set(v, round))
+      }
+      :if_even(v, yes, no) => {
+        session.pending.append(if variables[v] % 2 == 0 { yes.reversed() } else { no.reversed() })
+      }
+      :commit => break
+      :abort => return Serial { ..serial, is_aborted: true }
+    }
+  }
+
+  @values = values
+  serial
+}
