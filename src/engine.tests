@@ -149,3 +149,153 @@ test "a run is the same as its transactions one after another" {
     }
   }
 }
+
+// If victims resumed at once, b and c would take m from each other for ever: b is cheaper than c
+// in the circle of all three, and older than c in the circle of those two.
+test "two transactions don't rewind each other for ever" {
+  result = run(`
+    session a { write p = 1; for i in 1 to 5 {} write k = 1 }
+    session b { write j = 2; for i in 1 to 40 {} write m = 2; write p = 2 }
+    session c { write k = 3; for i in 1 to 20 {} write m = 3; write j = 3 }
+    `)
+  expect result.values == "j=3 k=3 m=3 p=2"
+}
+
+// A whole copy of each running transaction, for each number of steps that it has taken.
+type Copies = Map<TransactionId, List<Transaction>>
+
+// How often the random runs reached the cases that matter.
+data Coverage {
+  partial: Int = 0,
+  downgrades: Int = 0,
+  choices: Int = 0,
+  queued: Int = 0,
+  gave_way: Int = 0,
+  several_at_once: Int = 0,
+}
+
+fn blocks(held: Mode, wanted: Mode) -> Bool {
+  held is :exclusive or (held is :shared and wanted is :exclusive)
+}
+
+// Checks a deadlock against the spec's words. `savepoints` has the steps of those that each
+// transaction had, and the copies of the victim are cut back to where it should now be.
+fn check_deadlock(
+  broken: Deadlock,
+  savepoints: Map<TransactionId, List<Size>>,
+  edit copies: Copies,
+  edit coverage: Coverage,
+) {
+  oldest = broken.waits.map(wait => wait.waiter).min()
+  var options = List<(Int, TransactionId, Size)>()
+  for index, wait in broken.waits {
+    expect wait.blocker == broken.waits[(index + 1) % broken.waits.size].waiter
+    coverage.queued += Int(wait.reason is :queued(_))
+    coverage.gave_way += Int(wait.reason is :gave_way)
+    :held(key, wanted) = wait.reason else continue
+    history = copies[wait.blocker]
+    now = history.size - 1
+    freeing = savepoints[wait.blocker].filter(steps => {
+      steps <= now and not blocks(history[steps].hold(key).mode(), wanted)
+    })
+
+    target = freeing.max() else panic("the start frees every lock")
+    if wait.blocker != oldest { options.push((now - target, wait.blocker, target)) }
+    if wait.blocker == broken.victim {
+      coverage.downgrades += Int(history[target].hold(key).mode() is :shared)
+    }
+  }
+
+  (_, victim, target) = options.min_by(option => (option.0, -Int(option.1))) else panic("no victim")
+  expect broken.victim == victim
+  copies[victim].truncate(target + 1)
+  coverage.partial += Int(target > 0)
+  coverage.choices += Int(options.size > 1)
+}
+
+// Checks that the lock table agrees with the transactions, that no two of them hold conflicting
+// locks, and that all of them could finish in some order.
+fn Engine.check_locks(self) {
+  for index in 0..5 {
+    key = Key { name: "k", indexes: [index] }
+    for id, running in @running {
+      mode = running.work.hold(key).mode()
+      expect @locks.mode(key, id) == mode
+      expect mode is :unlocked
+        or @running.all(
+          (other, rival) => other == id or not blocks(rival.work.hold(key).mode(), mode)
+        )
+    }
+  }
+
+  var stuck = @running.keys()
+  while stuck.find_where(id => stuck.all(other => not @is_behind(id, other))) is some(index) {
+    _ = stuck.remove(index)
+  }
+
+  expect stuck.is_empty()
+  for id, running in @running {
+    expect @ready.count(each => each == id) == Int(running.state is :ready)
+    expect running.state is :ready or @running.any((other, _) => @is_behind(id, other))
+  }
+}
+
+fn Engine.is_behind(self, id: TransactionId, other: TransactionId) -> Bool {
+  match @running[id].state {
+    :ready => false
+    :gave_way(to) => to == other
+    :wants(key, mode) => {
+      (other != id and blocks(@running[other].work.hold(key).mode(), mode))
+        or (other < id and mode is :shared and @running[other].state == :wants(key, :exclusive))
+    }
+  }
+}
+
+fn audit(seed: Int, edit coverage: Coverage) {
+  programs = script.parse(model.generate(seed).text)
+  settings = settings_for(seed)
+  var engine = Engine.new(programs, settings), values = Values(), copies = Copies()
+  while not engine.is_finished() {
+    engine.join_sessions()
+    var savepoints = Map<TransactionId, List<Size>>()
+    for id, running in engine.running {
+      edit history = copies.get_or_insert(id, [])
+      if history.size == running.work.steps { history.push(running.work) }
+      savepoints[id] = running.work.savepoints.map(point => point.steps)
+      expect savepoints[id].size <= settings.savepoint_limit + 1
+    }
+
+    var victims = List<TransactionId>()
+    for event in engine.turn(values) {
+      match event {
+        :ended(ending) => if ending.outcome is :committed(changes) {
+          keys.apply(edit values, changes)
+        }
+        :deadlock(broken) => {
+          check_deadlock(broken, savepoints, edit copies, edit coverage)
+          victims.push(broken.victim)
+        }
+      }
+    }
+
+    coverage.several_at_once += Int(victims.size > 1)
+    for victim in victims {
+      (now, then) = (engine.running[victim].work, copies[victim][copies[victim].size - 1])
+      expect (now.position, now.variables, now.steps, now.holds, now.printed)
+        == (then.position, then.variables, then.steps, then.holds, then.printed)
+    }
+
+    engine.check_locks()
+  }
+
+  totals = engine.totals
+  expect totals.steps_lost <= totals.steps_lost_by_restarts
+  expect settings.savepoint_limit > 0 or totals.steps_lost == totals.steps_lost_by_restarts
+}
+
+test "every deadlock of a random run is found, and broken by the rules" {
+  var coverage = Coverage {}
+  for seed in 0..500 { audit(seed, edit coverage) }
+  Coverage { partial, downgrades, choices, queued, gave_way, several_at_once } = coverage
+  expect [partial, downgrades, choices, queued, gave_way, several_at_once].all(count => count > 0)
+}

@@ -33,7 +33,7 @@ pub data Serial { is_aborted: Bool = false, printed: List<Text> = [], touches_ke
 
 pub fn generate(seed: Int) -> Model {
   var rng = random.new(seed), model = Model { text: "" }
-  for number in 0..2 + rng.below(5) {
+  for number in 0..2 + rng.below(9) {
     body = random_block(edit rng, 0)
     start = List.filled_by(variable_count, variable => Statement.set(variable, number + variable))
     model.text.add("session s{number} after {rng.below(3) * 10} {block_text(start + body)}\n")
@@ -45,7 +45,7 @@ pub fn generate(seed: Int) -> Model {
 
 fn random_block(edit rng: random.Rng, depth: Int) -> List<Statement> {
   var block = List<Statement>()
-  for _ in 0..rng.below(if depth == 0 { 14 } else { 5 }) {
+  for _ in 0..rng.below(if depth == 0 { 20 } else { 5 }) {
     (variable, source) = (rng.below(data_variables), rng.below(variable_count))
     place: Place = if rng.chance(0.6) { :fixed(rng.below(key_count)) } else { :by_variable(source) }
     block.push(match rng.below(if depth < 2 { 30 } else { 25 }) {
