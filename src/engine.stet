@@ -69,6 +69,20 @@ pub fn Engine.new(programs: [Program], settings: Settings) -> Engine {
   }
 }
 
+// Runs a whole script on a copy of the data.
+pub fn rehearse(programs: [Program], settings: Settings, take values: Values) -> Totals {
+  var engine = Engine.new(programs, settings)
+  while not engine.is_finished() {
+    for event in engine.turn(values) {
+      if event is :ended(Ending { outcome: :committed(changes), .. }) {
+        keys.apply(edit values, changes)
+      }
+    }
+  }
+
+  engine.totals
+}
+
 pub fn Engine.is_finished(self) -> Bool { @running.is_empty() and @not_joined.is_empty() }
 
 // Gives one session a turn. A commit's changes have to be in `committed` by the next turn, since

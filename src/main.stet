@@ -10,17 +10,22 @@ import ./store { Store }
 
 // Runs interleaved transactions, and breaks their deadlocks by rewinding one just enough.
 type Command =
-  | run(database: cli.File, script: cli.FileOrDash, Options)  // run a script, and save its commits
-  | show(database: cli.File)                                  // print every key and its value
+  | run(database: cli.File, script: cli.FileOrDash, Options, Output)  // run a script
+  | compare(database: cli.File, script: cli.FileOrDash, Options)  // try it against full restarts
+  | show(database: cli.File)  // print every key and its value
 
 data Options {
   savepoints: Size = 16,  // the most that a transaction keeps
   seed: Int?,             // interleave at random, and not in turn
-  quiet: Bool,            // don't list the commits, aborts and deadlocks
+}
+
+data Output {
+  quiet: Bool,  // don't list the commits, aborts and deadlocks
 }
 
 Command is cli.Cli
-Options is cli.Cli { quiet as "-q --quiet" }
+Options is cli.Cli
+Output is cli.Cli { quiet as "-q --quiet" }
 
 const session_failed: u8 = 1
 const bad_script: u8 = 2
@@ -53,14 +58,14 @@ fn database_stop(database: cli.File, failure: error.Error) -> Stop {
   Stop { exit_code: database_failed, message: "{database.text()}: {reason}" }
 }
 
-fn run(database: cli.File, programs: [Program], options: Options) -> u8 {
+fn run(database: cli.File, programs: [Program], settings: Settings, is_quiet: Bool) -> u8 {
   var saved = store.open(database.path()) catch e { fail database_stop(database, e) }
-  var sessions = Engine.new(programs, options.settings())
+  var sessions = Engine.new(programs, settings)
   while not sessions.is_finished() {
     for event in sessions.turn(saved.values) {
       match event {
-        :deadlock(broken) => if not options.quiet { print_lines(report.deadlock_lines(broken)) }
-        :ended(ending) => conclude(edit saved, ending, options.quiet) catch e {
+        :deadlock(broken) => if not is_quiet { print_lines(report.deadlock_lines(broken)) }
+        :ended(ending) => conclude(edit saved, ending, is_quiet) catch e {
           var stop = database_stop(database, e)
           verdict = if e.had_no_effect() { "wasn't saved" } else { "may not have been saved" }
           stop.message.add(". The commit of {ending.session} {verdict}")
@@ -82,6 +87,14 @@ fn conclude(edit saved: Store, ending: Ending, is_quiet: Bool) {
   _ = Stdout.flush()
 }
 
+fn compare(database: cli.File, programs: [Program], settings: Settings) -> u8 {
+  values = store.load(database.path()) catch e { fail database_stop(database, e) }
+  rewinding = engine.rehearse(programs, settings, copy values)
+  restarting = engine.rehearse(programs, Settings { ..settings, savepoint_limit: 0 }, values)
+  print_lines(report.comparison_lines(rewinding, restarting))
+  if rewinding.failures + restarting.failures > 0 { session_failed } else { 0 }
+}
+
 fn show(database: cli.File) -> u8 {
   values = store.load(database.path()) catch e { fail database_stop(database, e) }
   for (key, value) in values.into_list().sorted_by(entry => entry.0) {
@@ -99,7 +112,10 @@ fn main() -> u8 {
   command = cli.read<Command>("rewind") catch e { return cli.report(e) }
   {
     match command {
-      :run(database, file, options) => run(database, read_script(file), options)
+      :run(database, file, options, output) => {
+        run(database, read_script(file), options.settings(), output.quiet)
+      }
+      :compare(database, file, options) => compare(database, read_script(file), options.settings())
       :show(database) => show(database)
     }
   } catch stop {

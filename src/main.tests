@@ -94,3 +94,32 @@ test "a bad script or option runs nothing, and makes no database" with scenarios
     expect run_command("show new") == refused(3, "new: there's no database there")
   })
 }
+
+test "compare runs both ways from the saved data, and saves nothing" with scenarios {
+  with_tool(() => {
+    _ = run_command("run db setup")
+    before = run_command("show db")
+    expect run_command("compare db interest") == printed(`
+      with rewinds:  4,085 steps, 3 deadlocks: 2 committed, 0 aborted, 0 failed
+      with restarts: 5,583 steps, 1 deadlock: 2 committed, 0 aborted, 0 failed
+      rewinds lost 280 steps and full restarts lost 1,778: 1,498 steps saved
+      `)
+    expect run_command("show db") == before
+
+    // This loops once for each unit of a saved balance, and then again for its own commit.
+    text =
+      "session a \{ read n = account[1]; write k = n; commit; read n = k; for i in 1 to n \{} }"
+    expect run_command("compare db -", input: text).stdout.starts_with("with rewinds:  505 steps")
+  })
+}
+
+test "more savepoints lose less, and a seed repeats its run" with scenarios {
+  with_tool(() => {
+    expect run_command("compare db interest --savepoints 0").stdout.ends_with(": 0 steps saved\n")
+    expect run_command("compare db interest --savepoints 1000").stdout.contains("lost 176 steps")
+
+    seeded = run_command("compare db interest --seed 7")
+    expect seeded == run_command("compare db interest --seed 7")
+    expect seeded != run_command("compare db interest --seed 6")
+  })
+}

@@ -44,11 +44,14 @@ fn member_text(broken: Deadlock, member: Member) -> Text {
   }
 }
 
-pub fn summary_lines(totals: Totals) -> List<Text> {
-  endings = "{totals.commits.with_commas()} committed, {totals.aborts.with_commas()} aborted, "
-    + "{totals.failures.with_commas()} failed"
+fn totals_text(totals: Totals) -> Text {
   deadlocks = totals.deadlocks.with_noun("deadlock", "deadlocks")
-  var lines: List<Text> = ["{steps(totals.steps)}, {deadlocks}: {endings}"]
+  "{steps(totals.steps)}, {deadlocks}: {totals.commits.with_commas()} committed, "
+    + "{totals.aborts.with_commas()} aborted, {totals.failures.with_commas()} failed"
+}
+
+pub fn summary_lines(totals: Totals) -> List<Text> {
+  var lines: List<Text> = [totals_text(totals)]
   if totals.deadlocks > 0 {
     (lost, by_restarts) = (totals.steps_lost, totals.steps_lost_by_restarts)
     lines.push(
@@ -60,4 +63,24 @@ pub fn summary_lines(totals: Totals) -> List<Text> {
   lines
 }
 
+// The two runs meet different deadlocks, so now and then the restarts lose less.
+pub fn comparison_lines(rewinding: Totals, restarting: Totals) -> List<Text> {
+  saved = restarting.steps_lost - rewinding.steps_lost
+  verdict = if saved >= 0 {
+    "{steps(saved)} saved"
+  } else {
+    "restarts did better by {steps(-saved)}"
+  }
+
+  [
+    "with rewinds:  {totals_text(rewinding)}",
+    "with restarts: {totals_text(restarting)}",
+    "rewinds lost {steps(rewinding.steps_lost)} and full restarts lost "
+      + "{restarting.steps_lost.with_commas()}: {verdict}",
+  ]
+}
+
 fn steps(count: Int) -> Text { count.with_noun("step", "steps") }
+
+expect comparison_lines(Totals { steps_lost: 5 }, Totals { steps_lost: 4 })[2]
+  == "rewinds lost 5 steps and full restarts lost 4: restarts did better by 1 step"
