@@ -52,6 +52,7 @@ fn database_stop(database: cli.File, failure: error.Error) -> Stop {
   reason = match failure.cause {
     :missing => "there's no database there"
     :busy => "another run is using the database"
+    :damaged => "the database is damaged"
     else => "{failure.reason}"
   }
 

@@ -1,5 +1,7 @@
 // These tests run the real main on a simulated machine.
-import server/scenarios { CommandResult, run_command }
+import server/scenarios {
+  CommandResult, check_all_or_nothing, check_concurrent, power_loss, run_command, write_file,
+}
 
 const setup: [u8] = embed "../examples/setup.txt"
 const interest: [u8] = embed "../examples/interest.txt"
@@ -121,5 +123,69 @@ test "more savepoints lose less, and a seed repeats its run" with scenarios {
     seeded = run_command("compare db interest --seed 7")
     expect seeded == run_command("compare db interest --seed 7")
     expect seeded != run_command("compare db interest --seed 6")
+  })
+}
+
+test "whatever fails, a commit is saved whole or not at all" with scenarios {
+  with_tool(() => {
+    _ = run_command("run db -", input: "session a \{ write a = 1; write b = 2 }")
+    write_file("change", "session a \{ delete a; write b = 20; write c = 30 }")
+    check_all_or_nothing("run db change", reads: ["show db"])
+  })
+}
+
+// The two sessions deadlock, and each commit adds 1 to both keys.
+const counting = `
+  session a { for i in 1 to 2 { read n = x; write x = n + 1; read n = y; write y = n + 1; commit } }
+  session b { read n = y; write y = n + 1; read n = x; write x = n + 1 }
+  `
+
+test "whatever fails, each commit that was reported is kept" with scenarios {
+  with_tool(() => {
+    _ = run_command("run db -", input: "session a \{ write x = 0; write y = 0 }")
+    result = simulate(() => run_command("run db -", input: counting))
+    reported = result.stdout.count("committed 2 writes")
+    expect result.exit_code != 0 or reported == 3
+
+    // The next run has to build on what's really on the disk.
+    expect run_command("run db -", input: "session a \{ write z = 1 }").exit_code == 0
+    power_loss()
+    shown = run_command("show db")
+
+    // The commit that was under way may have been saved, unless the tool said that it wasn't.
+    is_in_doubt = result.exit_code != 0 and not result.stderr.contains("wasn't saved")
+    expect shown == printed("x = {reported}\ny = {reported}\nz = 1")
+      or (is_in_doubt and shown == printed("x = {reported + 1}\ny = {reported + 1}\nz = 1"))
+  })
+}
+
+table Concurrent | arguments: Str {
+  add            | "run db add"
+  double         | "run db double"
+  show           | "show db"
+}
+
+test "two commands at once act as if one ran after the other" (
+  first: Concurrent,
+  second: Concurrent,
+) with scenarios {
+  with_tool(() => {
+    write_file("add", "session a \{ read n = k; write k = n + 1; write j = n }")
+    write_file("double", "session a \{ read n = k; write k = n * 2; delete j }")
+    _ = run_command("run db add")
+    check_concurrent(first.arguments, second.arguments, reads: ["show db"], busy: ["another run"])
+  })
+}
+
+test "a damaged log is refused" with scenarios {
+  with_tool(() => {
+    _ = run_command("run db -", input: "session a \{ write needle = 1; commit; write b = 2 }")
+    for path in ["db/commits.0", "db/commits.1"] {
+      log = scenarios.read_file_bytes(path) else continue
+      write_file(path, log.replace("needle", "noodle"))
+    }
+
+    expect run_command("show db") == refused(3, "db: the database is damaged")
+    expect run_command("run db setup") == refused(3, "db: the database is damaged")
   })
 }
