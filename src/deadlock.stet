@@ -17,25 +17,31 @@ pub data Member { id: TransactionId, steps: Size, rewind: Rewind? }
 
 pub data Rewind { savepoint: Size, steps_lost: Int }
 
-// Returns a shortest circle through `start`, beginning with the wait of `start` itself.
-pub fn find_circle(start: TransactionId, waits_of: fn(TransactionId) -> List<Wait>) -> List<Wait>? {
+// Returns a shortest circle that begins with `start`. Each waits for the next, and the last for the
+// first.
+pub fn find_circle(
+  start: TransactionId,
+  blockers_of: fn(TransactionId) -> List<TransactionId>,
+) -> List<TransactionId>? {
   // This is a breadth-first search, and the map's order is its queue.
-  var reached_by = Map<TransactionId, Wait>(), waiter = start, visited = 0
+  var reached_from = Map<TransactionId, TransactionId>(), waiter = start, visited = 0
   loop {
-    for wait in waits_of(waiter) {
-      if wait.blocker == start { return path_ending_in(wait, reached_by) }
-      _ = reached_by.get_or_insert(wait.blocker, wait)
-    }
+    blockers = blockers_of(waiter)
+    if blockers.has(start) { return path_to(waiter, reached_from) }
+    for blocker in blockers { _ = reached_from.get_or_insert(blocker, waiter) }
 
-    if visited == reached_by.size { return none }
-    waiter = reached_by.key_at(visited)
+    if visited == reached_from.size { return none }
+    waiter = reached_from.key_at(visited)
     visited += 1
   }
 }
 
-fn path_ending_in(last: Wait, reached_by: Map<TransactionId, Wait>) -> List<Wait> {
-  var path: List<Wait> = [last]
-  while reached_by.get(path[path.size - 1].waiter) is some(wait) { path.push(wait) }
+fn path_to(
+  last: TransactionId,
+  reached_from: Map<TransactionId, TransactionId>,
+) -> List<TransactionId> {
+  var path: List<TransactionId> = [last]
+  while reached_from.get(path[path.size - 1]) is some(earlier) { path.push(earlier) }
   path.reversed()
 }
 

@@ -1,11 +1,10 @@
 // Returns the waiters of the circle through 0, in a graph of (waiter, blocker) pairs.
 fn circle(edges: [(Int, Int)]) -> List<Int>? {
-  waits = edges.map(((waiter, blocker)) => {
-    Wait { waiter: TransactionId(waiter), blocker: TransactionId(blocker), reason: :gave_way }
+  found = try find_circle(TransactionId(0), id => {
+    edges.filter(edge => edge.0 == Int(id)).map(edge => TransactionId(edge.1))
   })
 
-  found = try find_circle(TransactionId(0), id => waits.filter(wait => wait.waiter == id))
-  found.map(wait => Int(wait.waiter))
+  found.map(id => Int(id))
 }
 
 // The position of each loss is its member's id.

@@ -5,7 +5,7 @@ import ./deadlock { Member, Rewind, Wait }
 import ./expressions { Fault }
 import ./interpreter
 import ./keys { Change, Key, Values }
-import ./locks { LockTable, Mode, Request, TransactionId }
+import ./locks { LockTable, Mode, Request, TransactionId, are_compatible }
 import ./script { Program }
 import ./transaction { Transaction }
 
@@ -206,7 +206,7 @@ fn Engine.request_lock(edit self, id: TransactionId, key: Key, mode: Mode) -> Li
 fn Engine.break_deadlocks(edit self, waiter: TransactionId) -> List<Event> {
   var events = List<Event>(), suspects: List<TransactionId> = [waiter]
   while suspects.pop() is some(suspect) {
-    circle = deadlock.find_circle(suspect, id => @waits_of(id)) else continue
+    circle = deadlock.find_circle(suspect, id => @blockers_of(id)) else continue
     broken = @break_circle(circle)
     suspects.push(broken.victim)
     suspects.push(suspect)
@@ -216,25 +216,31 @@ fn Engine.break_deadlocks(edit self, waiter: TransactionId) -> List<Event> {
   events
 }
 
-fn Engine.waits_of(self, waiter: TransactionId) -> List<Wait> {
+fn Engine.blockers_of(self, waiter: TransactionId) -> List<TransactionId> {
   match @running[waiter].state {
     :ready => []
-    :gave_way(blocker) => [Wait { waiter, blocker, reason: :gave_way }]
+    :gave_way(blocker) => [blocker]
     :wants(key, mode) => {
       request = Request { owner: waiter, mode }
-      holders = @locks.conflicting_holders(key, request)
-      ahead = @locks.waiters_ahead(key, request)
-      holders.map(blocker => Wait { waiter, blocker, reason: :held(key, mode) })
-        + ahead.map(blocker => Wait { waiter, blocker, reason: :queued(key) })
+      @locks.conflicting_holders(key, request) + @locks.waiters_ahead(key, request)
     }
   }
 }
 
-fn Engine.break_circle(edit self, waits: [Wait]) -> Deadlock {
+// Says why one transaction waits for one of its blockers.
+fn Engine.wait_between(self, waiter: TransactionId, blocker: TransactionId) -> Wait {
+  :wants(key, mode) = @running[waiter].state else return Wait { waiter, blocker, reason: :gave_way }
+  is_in_queue = are_compatible(@locks.mode(key, blocker), mode)
+  Wait { waiter, blocker, reason: if is_in_queue { :queued(key) } else { :held(key, mode) } }
+}
+
+fn Engine.break_circle(edit self, circle: [TransactionId]) -> Deadlock {
+  waits =
+    List.filled_by(circle.size, at => @wait_between(circle[at], circle[(at + 1) % circle.size]))
   members = waits.map(wait => deadlock.assess(wait, @running[wait.blocker].work))
   victim = deadlock.choose_victim(members) else panic("the youngest holds a contested lock")
   rewind = victim.rewind else panic("a victim has a rewind")
-  oldest = members.map(member => member.id).min() else panic("a circle isn't empty")
+  oldest = circle.min() else panic("a circle isn't empty")
 
   @totals.deadlocks += 1
   @totals.steps_lost += rewind.steps_lost

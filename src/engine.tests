@@ -190,11 +190,16 @@ fn check_deadlock(
   var options = List<(Int, TransactionId, Size)>()
   for index, wait in broken.waits {
     expect wait.blocker == broken.waits[(index + 1) % broken.waits.size].waiter
-    coverage.queued += Int(wait.reason is :queued(_))
-    coverage.gave_way += Int(wait.reason is :gave_way)
-    :held(key, wanted) = wait.reason else continue
     history = copies[wait.blocker]
     now = history.size - 1
+    if wait.reason is :queued(key) {
+      expect history[now].hold(key).mode() is not :exclusive
+      coverage.queued += 1
+    }
+
+    coverage.gave_way += Int(wait.reason is :gave_way)
+    :held(key, wanted) = wait.reason else continue
+    expect blocks(history[now].hold(key).mode(), wanted)
     freeing = savepoints[wait.blocker].filter(steps => {
       steps <= now and not blocks(history[steps].hold(key).mode(), wanted)
     })
