@@ -59,6 +59,22 @@ pub fn assess(wait: Wait, work: Transaction) -> Member {
 // Returns the member that loses the fewest steps, and the youngest of those if there's a tie. It's
 // never the oldest member.
 pub fn choose_victim(members: [Member]) -> Member? {
+  // The victim is a member that can rewind, and some other member is older.
+  claim if result is some(victim) {
+    members.has(victim)
+      and victim.rewind is not none
+      and any other in members { other.id < victim.id }
+  }
+
+  // If a member could have been the victim, then there is one, and it loses no more than that.
+  claim every member in members {
+    if member.rewind is some(rewind) and (any other in members { other.id < member.id }) {
+      result is some(victim)
+        and victim.rewind is some(chosen)
+        and chosen.steps_lost <= rewind.steps_lost
+    }
+  }
+
   oldest = try members.min_by(member => member.id)
   var victim: Member? = none
   for member in members {

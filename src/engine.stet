@@ -235,6 +235,12 @@ fn Engine.wait_between(self, waiter: TransactionId, blocker: TransactionId) -> W
 }
 
 fn Engine.break_circle(edit self, circle: [TransactionId]) -> Deadlock {
+  // Only one transaction is rewound, and it isn't the oldest of the circle.
+  claim Engine.give_way.calls.size <= 1
+  claim before Engine.give_way(_, rewound_id, _, _) {
+    circle.has(rewound_id) and any id in circle { id < rewound_id }
+  }
+
   waits =
     List.filled_by(circle.size, at => @wait_between(circle[at], circle[(at + 1) % circle.size]))
   members = waits.map(wait => deadlock.assess(wait, @running[wait.blocker].work))

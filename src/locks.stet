@@ -19,10 +19,11 @@ pub table are_compatible(a: Mode, b: Mode) -> Bool {
   _         | _         => false
 }
 
-pub data Request { owner: TransactionId, mode: Mode }
+pub data Request { owner: TransactionId, mode: Mode } where mode is not :unlocked
 
 // The lock on one key. All of its holders have the same mode, and its waiters are oldest first.
 type Lock { mode: Mode = :shared, holders: Set<TransactionId> = Set(), waiters: List<Request> = [] }
+  claim @mode is :shared or (@mode is :exclusive and @holders.size <= 1)
 
 // Only `grant` gives out locks, so call it after each of the other changes.
 pub type LockTable { locks: Map<Key, Lock> = Map() }
@@ -31,6 +32,18 @@ pub fn LockTable.new() -> LockTable { LockTable {} }
 
 pub fn LockTable.mode(self, key: Key, owner: TransactionId) -> Mode {
   if @locks.get(key) is some(lock) and lock.holders.has(owner) { lock.mode } else { :unlocked }
+}
+
+// While one transaction has a key exclusively, no other has any lock on it.
+pub proof fn a_writer_is_alone(
+  locks: LockTable,
+  key: Key,
+  writer: TransactionId,
+  other: TransactionId,
+) {
+  claim if locks.mode(key, writer) is :exclusive and other != writer {
+    locks.mode(key, other) is :unlocked
+  }
 }
 
 pub fn LockTable.request(edit self, key: Key, request: Request) {

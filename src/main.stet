@@ -82,6 +82,10 @@ fn run(database: cli.File, programs: [Program], settings: Settings, is_quiet: Bo
 
 // Saves a transaction if it committed, and only then tells the user about it.
 fn conclude(edit saved: Store, ending: Ending, is_quiet: Bool) {
+  claim before Console.print(_) {
+    if ending.outcome is :committed(writes) { Store.commit(changes: writes) returned _ }
+  }
+
   if ending.outcome is :committed(changes) { saved.commit(changes) }
   for line in ending.printed { Console.print("{ending.session}: {line}") }
   if not is_quiet or ending.outcome is :failed(_, _) { Console.print(report.ending_line(ending)) }

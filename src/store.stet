@@ -31,6 +31,12 @@ pub fn load(folder: Path) -> Values {
 
 // Returns once the changes are on disk.
 pub fn Store.commit(edit self, changes: [Change]) {
+  claim if succeeds and not changes.is_empty() {
+    any wal.BlockingLog.append(_, record) returned _ { record == encode(changes) }
+  }
+
+  claim wal.BlockingLog.append.calls.size <= 1
+
   if changes.is_empty() { return }
   @log.append(encode(changes))
   keys.apply(edit @values, changes)
