@@ -47,6 +47,13 @@ fn path_to(
 
 // Works out how far the blocker of this wait would have to rewind. `work` is its transaction.
 pub fn assess(wait: Wait, work: Transaction) -> Member {
+  claim result.id == wait.blocker
+  claim if wait.reason is :held(key, wanted) {
+    result.rewind is some(rewind)
+      and rewind.savepoint == work.latest_savepoint_freeing(key, wanted)
+      and rewind.steps_lost == work.steps - work.savepoints[rewind.savepoint].steps
+  }
+
   var member = Member { id: wait.blocker, steps: work.steps, rewind: none }
   if wait.reason is :held(key, wanted) {
     savepoint = work.latest_savepoint_freeing(key, wanted)

@@ -21,6 +21,47 @@ pub type Savepoint {
   // What was held here, for each key that changed between this savepoint and the next. Copying
   // every hold would make a long transaction quadratic.
   undo: Map<Key, Hold> = Map(),
+  // The whole copy that the undo records stand for. It's only in the proofs.
+  pub readonly holds: ProofOnly<Map<Key, Hold>>,
+}
+
+pub spec fn hold_in(holds: Map<Key, Hold>, key: Key) -> Hold {
+  holds.get(key) else :locked(:unlocked)
+}
+
+// Whether a savepoint's undo records lead back to it from these holds.
+spec fn undoes(point: Savepoint, later: Map<Key, Hold>) -> Bool {
+  every key: Key {
+    hold_in(point.holds, key) == (point.undo.get(key) else hold_in(later, key))
+  }
+}
+
+// Whether the undo records lead back from these holds through each savepoint, to holding nothing.
+spec fn leads_back(savepoints: [Savepoint], holds: Map<Key, Hold>) -> Bool {
+  savepoints.size >= 1
+    and savepoints[0].holds.is_empty()
+    and (every i in 1..savepoints.size { undoes(savepoints[i - 1], savepoints[i].holds) })
+    and undoes(savepoints[savepoints.size - 1], holds)
+}
+
+// Whether a transaction is in just the state that a savepoint recorded.
+pub spec fn is_at(work: Transaction, point: Savepoint) -> Bool {
+  work.position == point.position
+    and work.variables == point.variables
+    and work.steps == point.steps
+    and every key: Key { hold_in(work.holds, key) == hold_in(point.holds, key) }
+}
+
+// Whether two savepoints record the same state, whatever their undo records are.
+pub spec fn is_same(a: Savepoint, b: Savepoint) -> Bool {
+  a.position == b.position
+    and a.variables == b.variables
+    and a.steps == b.steps
+    and identical(a.holds, b.holds)
+}
+
+spec fn are_same(a: [Savepoint], b: [Savepoint]) -> Bool {
+  a.size == b.size and every i in 0..a.size { is_same(a[i], b[i]) }
 }
 
 pub type Transaction {
@@ -32,9 +73,14 @@ pub type Transaction {
   pub readonly savepoints: List<Savepoint>,  // The first is the start, which is always kept.
   savepoint_limit: Size,                     // not counting the start
 }
+  claim leads_back(@savepoints, @holds)
+  claim @savepoints.size <= @savepoint_limit + 1
+  claim every pub method except [acquire, rewind] { are_same(@savepoints, old @savepoints) }
 
 pub fn Transaction.new(position: Size, variables: [Int], savepoint_limit: Size) -> Transaction {
-  start = Savepoint { position, variables, steps: 0, printed_count: 0 }
+  claim result.savepoints.size == 1 and is_at(result, result.savepoints[0])
+
+  start = Savepoint { position, variables, steps: 0, printed_count: 0, holds: proof_only(Map()) }
   Transaction { position, variables, savepoints: [start], savepoint_limit }
 }
 
@@ -48,6 +94,11 @@ pub fn Transaction.has_lock(self, key: Key, mode: Mode) -> Bool {
 // frees it, so that's where savepoints are made.
 pub fn Transaction.acquire(edit self, key: Key, mode: Mode) {
   require not @has_lock(key, mode)
+
+  // Each savepoint is an earlier one, or records the state just before this lock.
+  claim every point in @savepoints {
+    is_at(old self, point) or any earlier in old @savepoints { is_same(point, earlier) }
+  }
 
   if @savepoint_limit > 0 and @savepoints[@savepoints.size - 1].steps < @steps { @save() }
   @set_hold(key, :locked(mode))
@@ -82,8 +133,17 @@ pub fn Transaction.changes(self) -> List<Change> {
 
 // Returns the index of the latest savepoint at which another transaction could have had this lock.
 pub fn Transaction.latest_savepoint_freeing(self, key: Key, wanted: Mode) -> Size {
+  claim result < @savepoints.size
+  claim are_compatible(hold_in(@savepoints[result].holds, key).mode(), wanted)
+  claim every later in result + 1..@savepoints.size {
+    not are_compatible(hold_in(@savepoints[later].holds, key).mode(), wanted)
+  }
+
   var hold = @hold(key)
   for index in reverse 1..@savepoints.size {
+    invariant hold
+      == if index == @savepoints.size { @hold(key) } else { hold_in(@savepoints[index].holds, key) }
+
     hold = @savepoints[index].undo.get(key) else hold
     if are_compatible(hold.mode(), wanted) { return index }
   }
@@ -94,13 +154,22 @@ pub fn Transaction.latest_savepoint_freeing(self, key: Key, wanted: Mode) -> Siz
 // Returns to a savepoint, and keeps it. The result has every key whose lock may now be weaker.
 pub fn Transaction.rewind(edit self, index: Size) -> List<Key> {
   require index < @savepoints.size
+  claim is_at(self, (old @savepoints)[index])
+  claim are_same(@savepoints, (old @savepoints)[..index + 1])
 
   var changed = List<Key>()
   for later in reverse index..@savepoints.size {
-    for key, hold in @savepoints[later].undo {
-      if hold == :locked(:unlocked) { @holds.swap_remove(key) } else { @holds[key] = hold }
-      changed.push(key)
+    invariant every key: Key {
+      hold_in(@holds, key)
+        == if later == @savepoints.size {
+          hold_in(old @holds, key)
+        } else {
+          hold_in(@savepoints[later].holds, key)
+        }
     }
+
+    restore(edit @holds, @savepoints[later].undo)
+    changed.append(@savepoints[later].undo.keys())
   }
 
   @savepoints.truncate(index + 1)
@@ -111,6 +180,27 @@ pub fn Transaction.rewind(edit self, index: Size) -> List<Key> {
   changed
 }
 
+// The harm to rule out is a victim that loses its work and still blocks the other transaction.
+pub proof fn a_rewind_frees_the_lock(work: Transaction, key: Key, wanted: Mode) {
+  claim are_compatible(after_giving_up(work, key, wanted).hold(key).mode(), wanted)
+}
+
+// This is only for the proof above.
+fn after_giving_up(take work: Transaction, key: Key, wanted: Mode) -> Transaction {
+  _ = work.rewind(work.latest_savepoint_freeing(key, wanted))
+  work
+}
+
+fn restore(edit holds: Map<Key, Hold>, undo: Map<Key, Hold>) {
+  claim every key: Key {
+    hold_in(holds, key) == (undo.get(key) else hold_in(old holds, key))
+  }
+
+  for key, hold in undo {
+    if hold == :locked(:unlocked) { holds.swap_remove(key) } else { holds[key] = hold }
+  }
+}
+
 fn Transaction.set_hold(edit self, key: Key, hold: Hold) {
   previous = @hold(key)
   _ = @savepoints[@savepoints.size - 1].undo.get_or_insert(key, previous)
@@ -118,11 +208,14 @@ fn Transaction.set_hold(edit self, key: Key, hold: Hold) {
 }
 
 fn Transaction.save(edit self) {
+  require @savepoint_limit > 0
+
   @savepoints.push(Savepoint {
     position: @position,
     variables: @variables,
     steps: @steps,
     printed_count: @printed.size,
+    holds: proof_only(@holds),
   })
 
   if @savepoints.size - 1 > @savepoint_limit { forget(edit @savepoints, most_crowded(@savepoints)) }
@@ -132,6 +225,9 @@ fn Transaction.save(edit self) {
 // last. Dropping it keeps the rest spread over the whole transaction: with a limit of n, no rewind
 // overshoots its lock by more than 2/n of the steps taken.
 fn most_crowded(savepoints: [Savepoint]) -> Size {
+  require savepoints.size >= 3
+  claim 1 <= result < savepoints.size - 1
+
   var best = 1
   for index in 2..savepoints.size - 1 {
     if gap_without(savepoints, index) < gap_without(savepoints, best) { best = index }
@@ -147,6 +243,24 @@ fn gap_without(savepoints: [Savepoint], index: Size) -> Int {
 // Removes a savepoint. The one before it takes over its undo records, and keeps its own, older
 // ones.
 fn forget(edit savepoints: List<Savepoint>, index: Size) {
+  require 1 <= index < savepoints.size
+  claim savepoints.size == old savepoints.size - 1
+  claim every i in 0..savepoints.size {
+    i == index - 1 or identical(savepoints[i], (old savepoints)[if i < index { i } else { i + 1 }])
+  }
+
+  claim is_same(savepoints[index - 1], (old savepoints)[index - 1])
+  claim every key: Key {
+    savepoints[index - 1].undo.get(key)
+      == ((old savepoints)[index - 1].undo.get(key) else (old savepoints)[index].undo.get(key))
+  }
+
   dropped = savepoints.remove(index)
-  for key, hold in dropped.undo { _ = savepoints[index - 1].undo.get_or_insert(key, hold) }
+  add_missing(edit savepoints[index - 1].undo, dropped.undo)
+}
+
+fn add_missing(edit undo: Map<Key, Hold>, later: Map<Key, Hold>) {
+  claim every key: Key { undo.get(key) == ((old undo).get(key) else later.get(key)) }
+
+  for key, hold in later { _ = undo.get_or_insert(key, hold) }
 }
