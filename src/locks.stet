@@ -19,6 +19,12 @@ pub table are_compatible(a: Mode, b: Mode) -> Bool {
   _         | _         => false
 }
 
+// Two locks conflict just when both are held and one of them is exclusive.
+claim every a: Mode, b: Mode {
+  are_compatible(a, b)
+    == (a is :unlocked or b is :unlocked or (a is not :exclusive and b is not :exclusive))
+}
+
 pub data Request { owner: TransactionId, mode: Mode } where mode is not :unlocked
 
 // The lock on one key. All of its holders have the same mode, and its waiters are oldest first.

@@ -7,6 +7,8 @@ import ./locks { Mode, are_compatible }
 pub type Hold = locked(Mode) | written(value: Int?)
 
 pub fn Hold.mode(self) -> Mode {
+  claim self == :locked(result) or (self is :written(_) and result is :exclusive)
+
   match self {
     :locked(mode) => mode
     :written(_) => :exclusive
