@@ -18,3 +18,25 @@
 5. No session waits, or is rewound, for ever.
 6. A commit that was reported survives a crash or a power cut, and no commit is ever half saved.
 7. A transaction never keeps more savepoints than the limit.
+
+## Other rules
+- A transaction's age is set when it begins, and a rewind doesn't change it. Sessions that join
+  together are older in the order of the script.
+- Of two members that would lose the same number of steps, the younger is the victim.
+- Locks go to the oldest waiter first. A reader doesn't pass an older writer that's waiting, so a
+  circle can pass through a queue. A member that holds no contested lock is never the victim.
+- A victim keeps the locks that it had at its savepoint. If one of them closes another circle, it can
+  be rewound further. That counts as another deadlock, but as only one restart in the steps saved.
+- `abort` and `commit` leave the variables as they are. What an aborted transaction printed is shown.
+- Overflow or division by zero discards the open transaction and ends its session. The others go on.
+- `/` rounds toward 0, and `%` has the sign of its left side.
+- A variable has to be set somewhere above its first use, and is 0 until that line has run. A `for`
+  loop works out its last value once.
+- A script with a mistake runs nothing. Blocks nest 500 deep at most, and parentheses about 280.
+- The end of a session isn't counted as a commit if it has neither locked nor printed anything since
+  its last one.
+- One `run` at a time can use a database, and a second exits with 3. `show` and `compare` can read
+  beside it, and may then see a commit that hasn't been reported yet.
+- If a commit can't be saved, the run stops there, and says whether that commit may have been kept.
+- Damage to the last commit in the log looks like a crash during it, so that commit is dropped.
+  Damage to an earlier commit makes every command refuse the database.
