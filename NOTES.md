@@ -36,7 +36,8 @@
 - The end of a session isn't counted as a commit if it has neither locked nor printed anything since
   its last one.
 - One `run` at a time can use a database, and a second exits with 3. `show` and `compare` can read
-  beside it, and may then see a commit that hasn't been reported yet.
+  beside it, and may then see a commit that hasn't been reported yet. They start again if the log is
+  compacted as they read, and exit with 3 if that happens 100 times in a row.
 - If a commit can't be saved, the run stops there, and says whether that commit may have been kept.
 - Damage to the last commit in the log looks like a crash during it, so that commit is dropped.
   Damage to an earlier commit makes every command refuse the database.

@@ -189,3 +189,52 @@ test "a damaged log is refused" with scenarios {
     expect run_command("run db setup") == refused(3, "db: the database is damaged")
   })
 }
+
+fn log_size() -> Int {
+  ["db/commits.0", "db/commits.1"].sum(path => scenarios.read_file_bytes(path)?.size else 0)
+}
+
+// Returns a statement that adds this much to the log, and changes no data.
+fn padding(bytes: Size) -> Text { "delete {"p".repeat(bytes)}" }
+
+const compaction_size = 4 * 1024 * 1024
+
+// Runs a test's commands on a log that a commit with `padding(2000)` will have compacted. The
+// script "compact" is such a commit.
+fn with_compaction_near(scene: fn()) {
+  with_tool(() => {
+    filler = padding(compaction_size - 1000)
+    fill = "session a \{ write x = 0; write y = 0; write kept = 7; {filler} }"
+    expect run_command("run db -", input: fill).exit_code == 0
+    expect log_size() > compaction_size - 1000
+
+    write_file("compact", "session a \{ delete x; write y = 20; write z = 30; {padding(2000)} }")
+    scene()
+  })
+}
+
+test "a compaction shrinks the log, and keeps the data" with scenarios {
+  with_compaction_near(() => {
+    expect run_command("run db compact").exit_code == 0
+    expect log_size() < 1000
+    expect run_command("show db") == printed("kept = 7\ny = 20\nz = 30")
+  })
+}
+
+test "show and compare can read beside a compaction" with scenarios {
+  with_compaction_near(() => {
+    write_file("count", "session a \{ read n = y; read m = kept; for i in 1 to n + m \{} }")
+    (reader, writer) = (each("show db", "compare db count"), "run db compact")
+    (paused, other) = each((reader, writer), (writer, reader))
+    check_concurrent(paused, other, reads: ["show db"])
+  })
+}
+
+// The log takes turns between two files, so the reader's file then holds a different log.
+test "show can read beside two compactions" with scenarios {
+  with_compaction_near(() => {
+    filler = padding(compaction_size)
+    write_file("twice", "session a \{ write y = 20; {filler}; commit; {filler} }")
+    check_concurrent("show db", "run db twice", reads: ["show db"])
+  })
+}

@@ -1,10 +1,12 @@
 // The committed data. It's held in memory, and kept in a folder as a write-ahead log.
+import backoff
 import bytes { Bytes }
 import server/wal
 import ./keys { Change, Values }
 
 const log_name = "commits"
 const keys_per_checkpoint_record = 4096
+const max_load_attempts = 100
 
 // A commit is a single record of the log, so a crash keeps all of it or none.
 data Record { changes: List<Change> }
@@ -22,11 +24,19 @@ pub fn open(folder: Path) -> Store {
   Store { values, log }
 }
 
-// Returns what a database holds, without changing or locking it.
+// Returns what a database holds, without changing or locking it. It starts again if a run compacts
+// the log meanwhile, and only fails with :busy if that keeps happening.
 pub fn load(folder: Path) -> Values {
-  var values = Values()
-  wal.read(folder, log_name, record => replay(edit values, record))
-  values
+  var retries = backoff.Backoff.new(max_load_attempts, first_delay: 1ms, max_delay: 100ms)
+  loop {
+    var values = Values()
+    wal.read(folder, log_name, record => replay(edit values, record)) catch e {
+      if e.cause is :busy and retries.wait() { continue }
+      fail e
+    }
+
+    return values
+  }
 }
 
 // Returns once the changes are on disk.

@@ -1,0 +1,44 @@
+#!/bin/sh
+# Reads a database while the built program, $PROGRAM, keeps compacting its log. It starts in an
+# empty folder.
+set -eu
+
+# Each commit sets 200 keys to one number. Their long name makes about every tenth one compact.
+name=$(printf '%02000d' 0 | tr 0 k)
+cat > churn <<END
+session churn {
+  for round in 1 to 3000 {
+    read n = $name[1] exclusive
+    for i in 1 to 200 { write $name[i] = n + 1 }
+    print n + 1
+    commit
+  }
+}
+END
+
+reported() { sed -n 's/^churn: //p' out | tail -n 1; }
+
+# Prints the number that the keys hold, and fails unless all of them are there and agree.
+saved() {
+  "$PROGRAM" show db > shown || return 1
+  awk 'NR == 1 { n = $3 } $3 == n { agreeing++ } END { print n; exit agreeing != 200 }' shown
+}
+
+echo "session a { for i in 1 to 200 { write $name[i] = 0 } }" | "$PROGRAM" run db - --quiet
+echo 'churn: 0' > out
+"$PROGRAM" run db churn --quiet >> out &
+runner=$!
+trap 'kill -9 "$runner" 2> /dev/null || true' EXIT
+
+# Each `show` sees one whole commit, which is no older than the last that was reported.
+last=0
+while [ "$last" -lt 300 ]; do
+  kill -0 "$runner"
+  last=$(reported)
+  seen=$(saved)
+  [ "$seen" -ge "$last" ]
+done
+
+kill -9 "$runner"
+wait "$runner" || true
+trap - EXIT
