@@ -5,6 +5,7 @@ import server/scenarios {
 
 const setup: [u8] = embed "../examples/setup.txt"
 const interest: [u8] = embed "../examples/interest.txt"
+const log_files: List<Text> = ["db/commits.0", "db/commits.1"]
 
 // Runs a test's commands on a machine with the example scripts, and an empty database in db.
 fn with_tool(scene: fn()) {
@@ -140,22 +141,28 @@ const counting = `
   session b { read n = y; write y = n + 1; read n = x; write x = n + 1 }
   `
 
+// Runs a script under faults. Each of its three commits adds 1 to x and to y, which begin at 0.
+// `others` is what `show` prints above those.
+fn check_three_commits(text: Str, others: Str) {
+  result = simulate(() => run_command("run db -", input: text))
+  reported = result.stdout.lines().count(line => line.contains(" writes after "))
+  expect result.exit_code != 0 or reported == 3
+
+  // The next run has to build on what's really on the disk.
+  expect run_command("run db -", input: "session a \{ write z = 1 }").exit_code == 0
+  power_loss()
+  shown = run_command("show db")
+
+  // The commit that was under way may have been saved, unless the tool said that it wasn't.
+  is_in_doubt = result.exit_code != 0 and not result.stderr.contains("wasn't saved")
+  expect shown == printed("{others}x = {reported}\ny = {reported}\nz = 1")
+    or (is_in_doubt and shown == printed("{others}x = {reported + 1}\ny = {reported + 1}\nz = 1"))
+}
+
 test "whatever fails, each commit that was reported is kept" with scenarios {
   with_tool(() => {
     _ = run_command("run db -", input: "session a \{ write x = 0; write y = 0 }")
-    result = simulate(() => run_command("run db -", input: counting))
-    reported = result.stdout.count("committed 2 writes")
-    expect result.exit_code != 0 or reported == 3
-
-    // The next run has to build on what's really on the disk.
-    expect run_command("run db -", input: "session a \{ write z = 1 }").exit_code == 0
-    power_loss()
-    shown = run_command("show db")
-
-    // The commit that was under way may have been saved, unless the tool said that it wasn't.
-    is_in_doubt = result.exit_code != 0 and not result.stderr.contains("wasn't saved")
-    expect shown == printed("x = {reported}\ny = {reported}\nz = 1")
-      or (is_in_doubt and shown == printed("x = {reported + 1}\ny = {reported + 1}\nz = 1"))
+    check_three_commits(counting, "")
   })
 }
 
@@ -180,7 +187,7 @@ test "two commands at once act as if one ran after the other" (
 test "a damaged log is refused" with scenarios {
   with_tool(() => {
     _ = run_command("run db -", input: "session a \{ write needle = 1; commit; write b = 2 }")
-    for path in ["db/commits.0", "db/commits.1"] {
+    for path in log_files {
       log = scenarios.read_file_bytes(path) else continue
       write_file(path, log.replace("needle", "noodle"))
     }
@@ -191,7 +198,7 @@ test "a damaged log is refused" with scenarios {
 }
 
 fn log_size() -> Int {
-  ["db/commits.0", "db/commits.1"].sum(path => scenarios.read_file_bytes(path)?.size else 0)
+  log_files.sum(path => scenarios.read_file_bytes(path)?.size else 0)
 }
 
 // Returns a statement that adds this much to the log, and changes no data.
@@ -237,4 +244,18 @@ test "show can read beside two compactions" with scenarios {
     write_file("twice", "session a \{ write y = 20; {filler}; commit; {filler} }")
     check_concurrent("show db", "run db twice", reads: ["show db"])
   })
+}
+
+// Which of the log's two files is in use depends on when a compaction was cut off.
+test "whatever fails in a compaction, its commit is saved whole or not at all" with scenarios {
+  with_compaction_near(() => {
+    check_all_or_nothing("run db compact", reads: ["show db"], ignored_files: log_files)
+  })
+}
+
+test "whatever fails in a compaction, the commits around it are kept" with scenarios {
+  // The second of these three commits is the one that compacts.
+  add = "read n = x; write x = n + 1; read n = y; write y = n + 1"
+  text = "session a \{ {add}; commit; {add}; {padding(2000)}; commit; {add} }"
+  with_compaction_near(() => check_three_commits(text, "kept = 7\n"))
 }

@@ -36,3 +36,70 @@ test "a commit that doesn't fit on the disk changes nothing" {
   expect store.commit(changes) fails _
   expect store.values.is_empty() and load("db").is_empty()
 }
+
+const first_change = Change { key: item(0), value: -1 }
+
+// Returns a store with this many keys, whose next commit makes a checkpoint.
+fn with_checkpoint_due(count: Size) -> Store {
+  var store = open("db")
+  store.commit(List.filled_by(count, index => Change { key: item(index), value: index }))
+  store.log.set_checkpoint_size(1)
+  store
+}
+
+// The log moves to its other file at each checkpoint.
+fn has_checkpoint() -> Bool {
+  Fs.files["db/commits.1"].size > Fs.files["db/commits.0"].size
+}
+
+const max_disk_changes = 12
+
+test "the tests below reach every change to the disk in a commit and its checkpoint" {
+  var store = with_checkpoint_due(500)
+  changes_before = Disk.changes_tried
+  expect not has_checkpoint()
+  store.commit([first_change])
+  expect has_checkpoint() and Disk.changes_tried - changes_before <= max_disk_changes
+}
+
+test "a power cut at any point of a checkpoint keeps every key" {
+  var store = with_checkpoint_due(500)
+  before = copy store.values
+  Disk.power_loss_after = each(0..=max_disk_changes)
+  var is_saved = true
+  store.commit([first_change]) catch _ { is_saved = false }
+
+  Disk.restart(each(0..10))
+  var after = copy before
+  after[item(0)] = -1
+  expect load("db") == after or (not is_saved and load("db") == before)
+}
+
+test "a failure at any point of a checkpoint loses nothing, and later commits are kept" {
+  var store = with_checkpoint_due(500)
+  var expected = copy store.values
+  Fs.failing_changes = [each(0..=max_disk_changes)]
+  for index in 0..3 {
+    store.commit([Change { key: item(index), value: -1 }]) catch e {
+      expect e.had_no_effect()
+      continue
+    }
+
+    expected[item(index)] = -1
+  }
+
+  Disk.restart(each(0..10))
+  expect load("db") == expected and expected.count((_, value) => value == -1) >= 2
+}
+
+test "a checkpoint that doesn't fit on the disk loses nothing" {
+  var store = with_checkpoint_due(500)
+  Fs.free_bytes = 1000
+  store.commit([first_change])
+  store.commit([Change { key: item(1), value: -2 }])
+  expect not has_checkpoint()
+
+  Disk.restart(each(0..10))
+  found = load("db")
+  expect found == store.values and (found.size, found[item(0)], found[item(1)]) == (500, -1, -2)
+}

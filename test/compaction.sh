@@ -1,6 +1,6 @@
 #!/bin/sh
-# Reads a database while the built program, $PROGRAM, keeps compacting its log. It starts in an
-# empty folder.
+# Reads a database while the built program, $PROGRAM, keeps compacting its log, and then kills the
+# program. It starts in an empty folder.
 set -eu
 
 # Each commit sets 200 keys to one number. Their long name makes about every tenth one compact.
@@ -25,20 +25,28 @@ saved() {
 }
 
 echo "session a { for i in 1 to 200 { write $name[i] = 0 } }" | "$PROGRAM" run db - --quiet
-echo 'churn: 0' > out
-"$PROGRAM" run db churn --quiet >> out &
-runner=$!
-trap 'kill -9 "$runner" 2> /dev/null || true' EXIT
+seen=0
+for _ in 1 2 3 4 5 6 7 8 9 10; do
+  echo "churn: $seen" > out
+  "$PROGRAM" run db churn --quiet >> out &
+  runner=$!
+  trap 'kill -9 "$runner" 2> /dev/null || true' EXIT
 
-# Each `show` sees one whole commit, which is no older than the last that was reported.
-last=0
-while [ "$last" -lt 300 ]; do
-  kill -0 "$runner"
+  # Each `show` sees one whole commit, which is no older than the last that was reported.
+  goal=$((seen + 30))
+  while [ "$seen" -lt "$goal" ]; do
+    kill -0 "$runner"
+    last=$(reported)
+    seen=$(saved)
+    [ "$seen" -ge "$last" ]
+  done
+
+  kill -9 "$runner"
+  wait "$runner" || true
+  trap - EXIT
+
+  # Every commit that was reported is there, and perhaps the one that was under way.
   last=$(reported)
   seen=$(saved)
-  [ "$seen" -ge "$last" ]
+  [ "$seen" -eq "$last" ] || [ "$seen" -eq $((last + 1)) ]
 done
-
-kill -9 "$runner"
-wait "$runner" || true
-trap - EXIT
