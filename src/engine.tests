@@ -101,6 +101,17 @@ test "an abort goes on with the session, and a fault ends it" {
   expect result.totals == Totals { steps: 8, commits: 2, aborts: 1, failures: 1 }
 }
 
+test "a session that fails lets in its waiters and its victims, and they don't see its writes" {
+  fault = each("1 / 0", "9223372036854775807 + 1")
+  result = run("""
+    session elder \{ write a = 1; for i in 1 to 5 \{} write b = 1; x = {fault} }
+    session victim \{ read n = b exclusive; read m = a; write b = 2; print n, m }
+    session waiter \{ read m = a; print m }
+    """)
+  expect result.log == ["victim rewinds to line 2", "elder", "waiter 0", "victim 0 0"]
+  expect result.values == "b=2" and result.totals.failures == 1
+}
+
 test "readers that keep polling don't keep a writer out" {
   poll = "while 1 \{ read x = flag; if x \{ x = 1 / 0 } for i in 1 to 7 \{} commit }"
   result =
@@ -124,6 +135,13 @@ fn settings_for(seed: Int) -> Settings {
 
 const max_turns = 20_000  // No random script needs a tenth of this.
 
+table model_end(outcome: Outcome) -> model.End {
+  :committed(_)                 => :committed
+  :aborted                      => :aborted
+  :failed(_, :overflow)         => :overflowed
+  :failed(_, :division_by_zero) => :divided_by_zero
+}
+
 test "a run is the same as its transactions one after another" {
   batch = each(0..10)
   for seed in batch * 100..batch * 100 + 100 {
@@ -137,7 +155,7 @@ test "a run is the same as its transactions one after another" {
         :ended(ending) = event else continue
         expected = serial.run_transaction(ending.session)
         expect ending.printed == expected.printed
-        expect (ending.outcome is :aborted) == expected.is_aborted
+        expect model_end(ending.outcome) == expected.end
         if ending.outcome is :committed(changes) { keys.apply(edit values, changes) }
         expect Map.of_pairs(values.map((key, value) => (key.indexes[0], value))) == serial.values
       }
@@ -172,6 +190,11 @@ data Coverage {
   queued: Int = 0,
   gave_way: Int = 0,
   several_at_once: Int = 0,
+  rewinds_into_while: Int = 0,
+  overflows: Int = 0,
+  divisions_by_zero: Int = 0,
+  failed_with_waiters: Int = 0,
+  failed_with_victims: Int = 0,
 }
 
 fn blocks(held: Mode, wanted: Mode) -> Bool {
@@ -256,12 +279,39 @@ fn Engine.is_behind(self, id: TransactionId, other: TransactionId) -> Bool {
   }
 }
 
+// A `while` ends with the only kind of jump that goes backward.
+fn is_inside_while(code: [script.Instruction], position: Size) -> Bool {
+  code[position..].any(instruction => instruction.action is :jump(top) and top < position)
+}
+
+// Counts a session's failure. `states` are those of the transactions just before it.
+fn Coverage.count_failure(
+  edit self,
+  fault: Fault,
+  states: Map<TransactionId, State>,
+  after: Engine,
+) {
+  woken = after.running.filter_map((id, running) => if running.state is :ready {
+    states[id]
+  } else {
+    none
+  })
+
+  @overflows += Int(fault is :overflow)
+  @divisions_by_zero += Int(fault is :division_by_zero)
+  @failed_with_waiters += Int(woken.any(state => state is :wants(_, _)))
+  @failed_with_victims += Int(woken.any(state => state is :gave_way(_)))
+}
+
 fn audit(seed: Int, edit coverage: Coverage) {
   programs = script.parse(model.generate(seed).text)
   settings = settings_for(seed)
-  var engine = Engine.new(programs, settings), values = Values(), copies = Copies()
+  var engine = Engine.new(programs, settings), values = Values(), copies = Copies(), turns = 0
   while not engine.is_finished() {
+    turns += 1
+    expect turns < max_turns
     engine.join_sessions()
+    states = Map.of_pairs(engine.running.map((id, running) => (id, running.state)))
     var savepoints = Map<TransactionId, List<Size>>()
     for id, running in engine.running {
       edit history = copies.get_or_insert(id, [])
@@ -273,8 +323,10 @@ fn audit(seed: Int, edit coverage: Coverage) {
     var victims = List<TransactionId>()
     for event in engine.turn(values) {
       match event {
-        :ended(ending) => if ending.outcome is :committed(changes) {
-          keys.apply(edit values, changes)
+        :ended(ending) => match ending.outcome {
+          :committed(changes) => keys.apply(edit values, changes)
+          :aborted => {}
+          :failed(_, fault) => coverage.count_failure(fault, states, engine)
         }
         :deadlock(broken) => {
           check_deadlock(broken, savepoints, edit copies, edit coverage)
@@ -288,6 +340,8 @@ fn audit(seed: Int, edit coverage: Coverage) {
       (now, then) = (engine.running[victim].work, copies[victim][copies[victim].size - 1])
       expect (now.position, now.variables, now.steps, now.holds, now.printed)
         == (then.position, then.variables, then.steps, then.holds, then.printed)
+      code = programs[engine.running[victim].session].code
+      coverage.rewinds_into_while += Int(is_inside_while(code, now.position))
     }
 
     engine.check_locks()
@@ -301,6 +355,9 @@ fn audit(seed: Int, edit coverage: Coverage) {
 test "every deadlock of a random run is found, and broken by the rules" {
   var coverage = Coverage {}
   for seed in 0..500 { audit(seed, edit coverage) }
-  Coverage { partial, downgrades, choices, queued, gave_way, several_at_once } = coverage
+  Coverage { partial, downgrades, choices, queued, gave_way, several_at_once, .. } = coverage
   expect [partial, downgrades, choices, queued, gave_way, several_at_once].all(count => count > 0)
+  expect coverage.rewinds_into_while > 20
+  expect coverage.overflows > 20 and coverage.divisions_by_zero > 20
+  expect coverage.failed_with_waiters > 20 and coverage.failed_with_victims > 20
 }

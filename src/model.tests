@@ -5,6 +5,7 @@ import random
 const key_count = 5
 const data_variables = 3  // v0 to v2 hold data, and v3 and v4 count the loops.
 const variable_count = 5
+const huge = Int.max_value() - 2
 
 type Place = fixed(Int) | by_variable(Int)
 
@@ -16,6 +17,11 @@ type Statement =
   | mix(variable: Int, other: Int)
   | print(variable: Int)
   | repeat(variable: Int, count: Int, List<Statement>)
+  | count_from(variable: Int, other: Int)
+  | count_down(variable: Int)
+  | while_positive(variable: Int, List<Statement>)
+  | divide(variable: Int, other: Int)  // This divides by zero for one value in four.
+  | store_huge(Place, variable: Int)   // This overflows as often, once it has its lock.
   | if_even(variable: Int, List<Statement>, List<Statement>)
   | commit
   | abort
@@ -29,12 +35,15 @@ pub type Model {
   sessions: Map<Text, Session> = Map(),
 }
 
-pub data Serial { is_aborted: Bool = false, printed: List<Text> = [], touches_keys: Bool = false }
+pub type End = committed | aborted | overflowed | divided_by_zero
+
+pub data Serial { end: End = :committed, printed: List<Text> = [], touches_keys: Bool = false }
 
 pub fn generate(seed: Int) -> Model {
   var rng = random.new(seed), model = Model { text: "" }
+  can_fail = rng.chance(0.5)  // A session that fails ends early, and leaves less to deadlock.
   for number in 0..2 + rng.below(9) {
-    body = random_block(edit rng, 0)
+    body = random_block(edit rng, 0, can_fail)
     start = List.filled_by(variable_count, variable => Statement.set(variable, number + variable))
     model.text.add("session s{number} after {rng.below(3) * 10} {block_text(start + body)}\n")
     model.sessions["s{number}"] = Session { pending: (start + body).reversed() }
@@ -43,12 +52,19 @@ pub fn generate(seed: Int) -> Model {
   model
 }
 
-fn random_block(edit rng: random.Rng, depth: Int) -> List<Statement> {
+fn random_block(edit rng: random.Rng, depth: Int, can_fail: Bool) -> List<Statement> {
   var block = List<Statement>()
   for _ in 0..rng.below(if depth == 0 { 20 } else { 5 }) {
     (variable, source) = (rng.below(data_variables), rng.below(variable_count))
     place: Place = if rng.chance(0.6) { :fixed(rng.below(key_count)) } else { :by_variable(source) }
-    block.push(match rng.below(if depth < 2 { 30 } else { 25 }) {
+    if can_fail and rng.chance(0.1) {
+      block.push(
+        if rng.chance(0.5) { :divide(variable, source) } else { :store_huge(place, source) }
+      )
+    }
+
+    counter = data_variables + depth
+    statement: Statement = match rng.below(if depth < 2 { 32 } else { 25 }) {
       0..=8 => :load(variable, place, rng.chance(0.2))
       9..=14 => :store(place, variable)
       15 => :delete(place)
@@ -56,11 +72,23 @@ fn random_block(edit rng: random.Rng, depth: Int) -> List<Statement> {
       20..=22 => :print(source)
       23 => :commit
       24 => if rng.chance(0.5) { :commit } else { :abort }
-      25..=27 =>
-        :repeat(data_variables + depth, 1 + rng.below(4), random_block(edit rng, depth + 1))
-      else =>
-        :if_even(variable, random_block(edit rng, depth + 1), random_block(edit rng, depth + 1))
-    })
+      25..=27 => :repeat(counter, 1 + rng.below(4), random_block(edit rng, depth + 1, can_fail))
+      28..=29 => {
+        // How often it loops depends on the data, so it can differ after a rewind.
+        block.push(:count_from(counter, variable))
+        :while_positive(
+          counter,
+          random_block(edit rng, depth + 1, can_fail) + [:count_down(counter)],
+        )
+      }
+      else => :if_even(
+        variable,
+        random_block(edit rng, depth + 1, can_fail),
+        random_block(edit rng, depth + 1, can_fail),
+      )
+    }
+
+    block.push(statement)
   }
 
   block
@@ -77,6 +105,11 @@ fn block_text(block: [Statement]) -> Text {
     :mix(v, other) => "v{v} = (v{v} * 31 + v{other}) % 1009"
     :print(v) => "print v{v}"
     :repeat(v, count, body) => "for v{v} in 1 to {count} {block_text(body)}"
+    :count_from(v, other) => "v{v} = v{other} % 4"
+    :count_down(v) => "v{v} = v{v} - 1"
+    :while_positive(v, body) => "while v{v} > 0 {block_text(body)}"
+    :divide(v, other) => "v{v} = 1000 / (v{other} % 4)"
+    :store_huge(place, v) => "write {place_text(place)} = ({huge} + v{v} % 4) - {huge}"
     :if_even(v, yes, no) => "if v{v} % 2 == 0 {block_text(yes)} else {block_text(no)}"
     :commit => "commit"
     :abort => "abort"
@@ -108,7 +141,10 @@ pub fn Model.run_transaction(edit self, name: Str) -> Serial {
   edit session = @sessions[name]
   var values = @values, serial = Serial {}
   while session.pending.pop() is some(statement) {
-    if statement is :load(_, _, _) | :store(_, _) | :delete(_) { serial.touches_keys = true }
+    if statement is :load(_, _, _) | :store(_, _) | :store_huge(_, _) | :delete(_) {
+      serial.touches_keys = true
+    }
+
     edit variables = session.variables
     match statement {
       :load(v, place, _) => variables[v] = values.get(index_of(place, variables)) else 0
@@ -121,14 +157,34 @@ pub fn Model.run_transaction(edit self, name: Str) -> Serial {
         session.pending.append(body.reversed())
         session.pending.push(:set(v, round))
       }
+      :count_from(v, other) => variables[v] = variables[other] % 4
+      :count_down(v) => variables[v] -= 1
+      :while_positive(v, body) => if variables[v] > 0 {
+        session.pending.push(statement)
+        session.pending.append(body.reversed())
+      }
+      :divide(v, other) => {
+        if variables[other] % 4 == 0 { return session.stop(serial, :divided_by_zero) }
+        variables[v] = 1000 / (variables[other] % 4)
+      }
+      :store_huge(place, v) => {
+        if variables[v] % 4 == 3 { return session.stop(serial, :overflowed) }
+        values[index_of(place, variables)] = variables[v] % 4
+      }
       :if_even(v, yes, no) => {
         session.pending.append(if variables[v] % 2 == 0 { yes.reversed() } else { no.reversed() })
       }
       :commit => break
-      :abort => return Serial { ..serial, is_aborted: true }
+      :abort => return Serial { ..serial, end: :aborted }
     }
   }
 
   @values = values
   serial
+}
+
+// A fault discards the open transaction, and the rest of the session.
+fn Session.stop(edit self, serial: Serial, end: End) -> Serial {
+  @pending.clear()
+  Serial { ..serial, end }
 }
