@@ -47,7 +47,8 @@ fn path_to(
 
 // Works out how far the blocker of this wait would have to rewind. `work` is its transaction.
 pub fn assess(wait: Wait, work: Transaction) -> Member {
-  claim result.id == wait.blocker
+  claim result.id == wait.blocker and result.steps == work.steps
+  claim (result.rewind is not none) == (wait.reason is :held(_, _))
   claim if wait.reason is :held(key, wanted) {
     result.rewind is some(rewind)
       and rewind.savepoint == work.latest_savepoint_freeing(key, wanted)
@@ -74,11 +75,13 @@ pub fn choose_victim(members: [Member]) -> Member? {
   }
 
   // If a member could have been the victim, then there is one, and it loses no more than that.
+  // If it loses just as much, it's no older.
   claim every member in members {
     if member.rewind is some(rewind) and (any other in members { other.id < member.id }) {
       result is some(victim)
         and victim.rewind is some(chosen)
         and chosen.steps_lost <= rewind.steps_lost
+        and (chosen.steps_lost < rewind.steps_lost or victim.id >= member.id)
     }
   }
 

@@ -23,9 +23,11 @@ pub type Savepoint {
   // What was held here, for each key that changed between this savepoint and the next. Copying
   // every hold would make a long transaction quadratic.
   undo: Map<Key, Hold> = Map(),
-  // The whole copy that the undo records stand for. It's only in the proofs.
+  // The whole copies that the undo records and the count stand for. They're only in the proofs.
   pub readonly holds: ProofOnly<Map<Key, Hold>>,
+  pub readonly printed: ProofOnly<List<Text>>,
 }
+  claim @printed_count == @printed.size
 
 pub spec fn hold_in(holds: Map<Key, Hold>, key: Key) -> Hold {
   holds.get(key) else :locked(:unlocked)
@@ -46,11 +48,21 @@ spec fn leads_back(savepoints: [Savepoint], holds: Map<Key, Hold>) -> Bool {
     and undoes(savepoints[savepoints.size - 1], holds)
 }
 
+spec fn are_in_order(savepoints: [Savepoint]) -> Bool {
+  every j in 0..savepoints.size {
+    every i in 0..j {
+      savepoints[i].steps < savepoints[j].steps
+        and savepoints[i].printed_count <= savepoints[j].printed_count
+    }
+  }
+}
+
 // Whether a transaction is in just the state that a savepoint recorded.
 pub spec fn is_at(work: Transaction, point: Savepoint) -> Bool {
   work.position == point.position
     and work.variables == point.variables
     and work.steps == point.steps
+    and work.printed == point.printed
     and every key: Key { hold_in(work.holds, key) == hold_in(point.holds, key) }
 }
 
@@ -59,6 +71,7 @@ pub spec fn is_same(a: Savepoint, b: Savepoint) -> Bool {
   a.position == b.position
     and a.variables == b.variables
     and a.steps == b.steps
+    and a.printed == b.printed
     and identical(a.holds, b.holds)
 }
 
@@ -76,13 +89,25 @@ pub type Transaction {
   savepoint_limit: Size,                     // not counting the start
 }
   claim leads_back(@savepoints, @holds)
+  claim are_in_order(@savepoints)
+  claim every point in @savepoints {
+    point.steps <= @steps and point.printed.is_prefix_of(@printed)
+  }
   claim @savepoints.size <= @savepoint_limit + 1
   claim every pub method except [acquire, rewind] { are_same(@savepoints, old @savepoints) }
 
 pub fn Transaction.new(position: Size, variables: [Int], savepoint_limit: Size) -> Transaction {
   claim result.savepoints.size == 1 and is_at(result, result.savepoints[0])
 
-  start = Savepoint { position, variables, steps: 0, printed_count: 0, holds: proof_only(Map()) }
+  start = Savepoint {
+    position,
+    variables,
+    steps: 0,
+    printed_count: 0,
+    holds: proof_only(Map()),
+    printed: proof_only([]),
+  }
+
   Transaction { position, variables, savepoints: [start], savepoint_limit }
 }
 
@@ -211,6 +236,7 @@ fn Transaction.set_hold(edit self, key: Key, hold: Hold) {
 
 fn Transaction.save(edit self) {
   require @savepoint_limit > 0
+  proved require @savepoints[@savepoints.size - 1].steps < @steps
 
   @savepoints.push(Savepoint {
     position: @position,
@@ -218,6 +244,7 @@ fn Transaction.save(edit self) {
     steps: @steps,
     printed_count: @printed.size,
     holds: proof_only(@holds),
+    printed: proof_only(@printed),
   })
 
   if @savepoints.size - 1 > @savepoint_limit { forget(edit @savepoints, most_crowded(@savepoints)) }
