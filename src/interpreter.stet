@@ -3,7 +3,7 @@
 import ./keys { Key, Values }
 import ./locks { Mode }
 import ./script { Instruction, Piece }
-import ./transaction { Transaction }
+import ./transaction { Transaction, are_same, hold_in }
 
 pub type Step =
   | ran
@@ -13,6 +13,21 @@ pub type Step =
   | reached_end
 
 pub fn step(code: [Instruction], edit work: Transaction, committed: Values) -> Step {
+  // A statement that has to wait has done nothing, so a savepoint is never in the middle of one.
+  claim if fails or result is :needs_lock(_, _) | :reached_end {
+    identical(work, old work)
+  } else {
+    work.steps == old work.steps + 1
+  }
+
+  // Only the engine changes locks and savepoints.
+  claim every key: Key {
+    hold_in(work.holds, key).mode() == hold_in(old work.holds, key).mode()
+  }
+
+  claim are_same(work.savepoints, old work.savepoints)
+  claim work.savepoint_limit == old work.savepoint_limit
+
   instruction = code.get(work.position) else return :reached_end
   var next = work.position + 1, outcome = Step.ran
   match instruction.action {

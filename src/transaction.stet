@@ -75,8 +75,27 @@ pub spec fn is_same(a: Savepoint, b: Savepoint) -> Bool {
     and identical(a.holds, b.holds)
 }
 
-spec fn are_same(a: [Savepoint], b: [Savepoint]) -> Bool {
+pub spec fn are_same(a: [Savepoint], b: [Savepoint]) -> Bool {
   a.size == b.size and every i in 0..a.size { is_same(a[i], b[i]) }
+}
+
+// Whether a transaction is at the same place in its script, with the same variables and lines.
+pub spec fn has_not_moved(before: Transaction, now: Transaction) -> Bool {
+  now.position == before.position
+    and now.variables == before.variables
+    and now.steps == before.steps
+    and now.printed == before.printed
+    and now.savepoint_limit == before.savepoint_limit
+}
+
+// Whether a transaction has gained this lock, and its work is otherwise the same.
+pub spec fn has_only_gained(before: Transaction, now: Transaction, key: Key, mode: Mode) -> Bool {
+  has_not_moved(before, now)
+    and hold_in(before.holds, key).mode().strength < mode.strength
+    and every other: Key {
+      hold_in(now.holds, other)
+        == if other == key { :locked(mode) } else { hold_in(before.holds, other) }
+    }
 }
 
 pub type Transaction {
@@ -86,7 +105,7 @@ pub type Transaction {
   pub readonly holds: Map<Key, Hold> = Map(),
   pub readonly printed: List<Text> = [],     // These lines are shown when the transaction ends.
   pub readonly savepoints: List<Savepoint>,  // The first is the start, which is always kept.
-  savepoint_limit: Size,                     // not counting the start
+  pub readonly savepoint_limit: Size,        // not counting the start
 }
   claim leads_back(@savepoints, @holds)
   claim are_in_order(@savepoints)
@@ -94,10 +113,12 @@ pub type Transaction {
     point.steps <= @steps and point.printed.is_prefix_of(@printed)
   }
   claim @savepoints.size <= @savepoint_limit + 1
+  claim every method { @savepoint_limit == old @savepoint_limit }
   claim every pub method except [acquire, rewind] { are_same(@savepoints, old @savepoints) }
 
 pub fn Transaction.new(position: Size, variables: [Int], savepoint_limit: Size) -> Transaction {
   claim result.savepoints.size == 1 and is_at(result, result.savepoints[0])
+  claim result.savepoint_limit == savepoint_limit and result.holds.is_empty()
 
   start = Savepoint {
     position,
@@ -121,6 +142,20 @@ pub fn Transaction.has_lock(self, key: Key, mode: Mode) -> Bool {
 // frees it, so that's where savepoints are made.
 pub fn Transaction.acquire(edit self, key: Key, mode: Mode) {
   require not @has_lock(key, mode)
+  claim has_only_gained(old self, self, key, mode)
+
+  // A savepoint is made and kept, unless the limit is 0 or there's already one at this step.
+  spec count = old @savepoints.size
+  spec is_due = old @savepoint_limit > 0 and (old @savepoints)[count - 1].steps != old @steps
+  claim if is_due {
+    is_at(old self, @savepoints[@savepoints.size - 1])
+  } else {
+    are_same(@savepoints, old @savepoints)
+  }
+
+  // None is dropped while there's room, and only one when there isn't.
+  claim if is_due { @savepoints.size == min(count, @savepoint_limit) + 1 }
+  claim if count <= @savepoint_limit { are_same(@savepoints[..count], old @savepoints) }
 
   // Each savepoint is an earlier one, or records the state just before this lock.
   claim every point in @savepoints {
@@ -183,6 +218,9 @@ pub fn Transaction.rewind(edit self, index: Size) -> List<Key> {
   require index < @savepoints.size
   claim is_at(self, (old @savepoints)[index])
   claim are_same(@savepoints, (old @savepoints)[..index + 1])
+  claim every key: Key {
+    result.has(key) or hold_in(@holds, key) == hold_in(old @holds, key)
+  }
 
   var changed = List<Key>()
   for later in reverse index..@savepoints.size {
