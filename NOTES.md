@@ -17,7 +17,10 @@
    the transactions one after another, in the order that they ended.
 5. No session waits, or is rewound, for ever.
 6. A commit that was reported survives a crash or a power cut, and no commit is ever half saved.
-7. A transaction never keeps more savepoints than the limit.
+7. Unless the limit is 0, each new or stronger lock gets a savepoint. A transaction never keeps more
+   than the limit, and only a rewind drops one while there's room.
+8. With a limit of n, a rewind overshoots the contested lock by at most 2/n of the most steps that
+   the transaction has had.
 
 ## Other rules
 - A transaction's age is set when it begins, and a rewind doesn't change it. Sessions that join

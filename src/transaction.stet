@@ -3,6 +3,8 @@
 import ./keys { Change, Key, Values }
 import ./locks { Mode, are_compatible }
 
+part spacing
+
 // What a transaction has of one key. A write is a kind of exclusive lock, so it can't outlive one.
 pub type Hold = locked(Mode) | written(value: Int?)
 
@@ -98,6 +100,11 @@ pub spec fn has_only_gained(before: Transaction, now: Transaction, key: Key, mod
     }
 }
 
+// Whether these holds keep another transaction from having a lock.
+pub spec fn blocks(holds: Map<Key, Hold>, key: Key, wanted: Mode) -> Bool {
+  not are_compatible(hold_in(holds, key).mode(), wanted)
+}
+
 pub type Transaction {
   pub position: Size,  // of the next instruction
   pub variables: List<Int>,
@@ -106,12 +113,35 @@ pub type Transaction {
   pub readonly printed: List<Text> = [],     // These lines are shown when the transaction ends.
   pub readonly savepoints: List<Savepoint>,  // The first is the start, which is always kept.
   pub readonly savepoint_limit: Size,        // not counting the start
+  // These two are only in the proofs. The first is the most steps that it has had, before any
+  // rewind.
+  pub readonly furthest: ProofOnly<Size> = proof_only(0),
+  locked_at: ProofOnly<LockSteps> = proof_only(LockSteps()),
 }
   claim leads_back(@savepoints, @holds)
   claim are_in_order(@savepoints)
   claim every point in @savepoints {
     point.steps <= @steps and point.printed.is_prefix_of(@printed)
   }
+  claim @steps <= @furthest
+  // Locks only get stronger, so a savepoint has just those that were taken before it.
+  claim every point in @savepoints {
+    every key: Key, wanted: Mode {
+      blocks(point.holds, key, wanted)
+        == (blocks(@holds, key, wanted) and blocking_since(@locked_at, key, wanted) < point.steps)
+    }
+  }
+  claim every key: Key, wanted: Mode {
+    if @savepoint_limit > 0 and blocks(@holds, key, wanted) {
+      has_savepoint_near(
+        @savepoints,
+        blocking_since(@locked_at, key, wanted),
+        @furthest,
+        @savepoint_limit,
+      )
+    }
+  }
+  claim every method { @furthest == max(old @furthest, @steps) }
   claim @savepoints.size <= @savepoint_limit + 1
   claim every method { @savepoint_limit == old @savepoint_limit }
   claim every pub method except [acquire, rewind] { are_same(@savepoints, old @savepoints) }
@@ -163,7 +193,8 @@ pub fn Transaction.acquire(edit self, key: Key, mode: Mode) {
   }
 
   if @savepoint_limit > 0 and @savepoints[@savepoints.size - 1].steps < @steps { @save() }
-  @set_hold(key, :locked(mode))
+  @locked_at = proof_only(with_lock(@locked_at, @holds, key, mode, @steps))
+  set_hold(edit @holds, edit @savepoints, key, :locked(mode))
 }
 
 // A key that doesn't exist reads as 0.
@@ -178,12 +209,15 @@ pub fn Transaction.read_key(self, key: Key, committed: Values) -> Int {
 pub fn Transaction.write_key(edit self, key: Key, value: Int?) {
   require @has_lock(key, :exclusive)
 
-  @set_hold(key, :written(value))
+  set_hold(edit @holds, edit @savepoints, key, :written(value))
 }
 
 pub fn Transaction.print(edit self, take line: Text) { @printed.push(line) }
 
-pub fn Transaction.count_step(edit self) { @steps += 1 }
+pub fn Transaction.count_step(edit self) {
+  @steps += 1
+  @furthest = proof_only(max(@furthest, @steps))
+}
 
 pub fn Transaction.changes(self) -> List<Change> {
   @holds.filter_map((key, hold) => if hold is :written(value) {
@@ -201,10 +235,23 @@ pub fn Transaction.latest_savepoint_freeing(self, key: Key, wanted: Mode) -> Siz
     not are_compatible(hold_in(@savepoints[later].holds, key).mode(), wanted)
   }
 
+  // With a limit of n, it's before the lock by at most 2/n of the furthest that the transaction
+  // got.
+  claim if blocks(@holds, key, wanted) {
+    is_short(
+      blocking_since(@locked_at, key, wanted) - @savepoints[result].steps,
+      @furthest,
+      @savepoint_limit,
+    )
+  }
+
   var hold = @hold(key)
   for index in reverse 1..@savepoints.size {
     invariant hold
       == if index == @savepoints.size { @hold(key) } else { hold_in(@savepoints[index].holds, key) }
+    invariant every later in index..@savepoints.size {
+      blocks(@savepoints[later].holds, key, wanted)
+    }
 
     hold = @savepoints[index].undo.get(key) else hold
     if are_compatible(hold.mode(), wanted) { return index }
@@ -266,15 +313,24 @@ fn restore(edit holds: Map<Key, Hold>, undo: Map<Key, Hold>) {
   }
 }
 
-fn Transaction.set_hold(edit self, key: Key, hold: Hold) {
-  previous = @hold(key)
-  _ = @savepoints[@savepoints.size - 1].undo.get_or_insert(key, previous)
-  @holds[key] = hold
+fn set_hold(edit holds: Map<Key, Hold>, edit savepoints: List<Savepoint>, key: Key, hold: Hold) {
+  previous = holds.put(key, hold) else :locked(:unlocked)
+  _ = savepoints[savepoints.size - 1].undo.get_or_insert(key, previous)
 }
 
 fn Transaction.save(edit self) {
   require @savepoint_limit > 0
   proved require @savepoints[@savepoints.size - 1].steps < @steps
+  claim has_not_moved(old self, self) and identical(@holds, old @holds)
+  claim is_at(old self, @savepoints[@savepoints.size - 1])
+
+  spec count = old @savepoints.size
+  claim @savepoints.size == min(count, @savepoint_limit) + 1
+  claim if count <= @savepoint_limit { are_same(@savepoints[..count], old @savepoints) }
+  claim every i in 0..@savepoints.size - 1 {
+    is_same(@savepoints[i], (old @savepoints)[i])
+      or (i + 1 < count and is_same(@savepoints[i], (old @savepoints)[i + 1]))
+  }
 
   @savepoints.push(Savepoint {
     position: @position,
@@ -286,25 +342,6 @@ fn Transaction.save(edit self) {
   })
 
   if @savepoints.size - 1 > @savepoint_limit { forget(edit @savepoints, most_crowded(@savepoints)) }
-}
-
-// Returns the savepoint whose neighbors are the fewest steps apart, and never the first or the
-// last. Dropping it keeps the rest spread over the whole transaction: with a limit of n, no rewind
-// overshoots its lock by more than 2/n of the steps taken.
-fn most_crowded(savepoints: [Savepoint]) -> Size {
-  require savepoints.size >= 3
-  claim 1 <= result < savepoints.size - 1
-
-  var best = 1
-  for index in 2..savepoints.size - 1 {
-    if gap_without(savepoints, index) < gap_without(savepoints, best) { best = index }
-  }
-
-  best
-}
-
-fn gap_without(savepoints: [Savepoint], index: Size) -> Int {
-  savepoints[index + 1].steps - savepoints[index - 1].steps
 }
 
 // Removes a savepoint. The one before it takes over its undo records, and keeps its own, older

@@ -1,3 +1,5 @@
+import random
+
 type Index = Int where 0 <= it <= 3
 type Limit = Int where 0 <= it <= 4
 
@@ -92,4 +94,37 @@ test "the savepoints stay spread over a long transaction" {
   }
 
   expect work.savepoints.last()?.steps == count - 1
+}
+
+fn Transaction.overshoot(self, index: Int, locked_at: Int) -> Int {
+  locked_at - @savepoints[@latest_savepoint_freeing(item(index), :shared)].steps
+}
+
+test "savepoints stay near locks that come in bursts, through rewinds" {
+  (seed, limit) = (each(0..10), each(3, 5, 16))
+  var rng = random.new(seed), work = Transaction.new(0, [0], limit)
+  var lock_steps = List<Int>(), furthest = 0
+  for _ in 0..100 {
+    work.lock(item(lock_steps.size), :exclusive)
+    lock_steps.push(work.steps)
+    for _ in 0..1 + rng.below(if rng.chance(0.2) { 300 } else { 3 }) { work.finish_step() }
+
+    furthest = max(furthest, work.steps)
+    if seed % 2 == 1 and rng.chance(0.05) {
+      _ = work.rewind(work.latest_savepoint_freeing(item(rng.below(lock_steps.size)), :shared))
+      lock_steps.retain(step => step < work.steps)
+    }
+
+    for index, step in lock_steps {
+      expect 0 <= work.overshoot(index, step) <= 2 * furthest / limit
+    }
+  }
+}
+
+// This is why the bound is a share of the furthest that a transaction got, and not of its steps.
+test "a rewind doesn't bring back the savepoints that were dropped" {
+  var work = sweep(1000, 16)
+  _ = work.rewind(1)
+  last = work.steps - 1
+  expect work.overshoot(last, last) == last and last > 2 * work.steps / 16
 }
