@@ -1,7 +1,7 @@
 // Interleaves the sessions of a script, and breaks their deadlocks. It uses no files: it reads the
 // committed values that it's given, and reports each commit for its caller to save.
 import random
-import ./deadlock { Member, Rewind, Wait }
+import ./deadlock { Member, Rewind, Wait, next_in }
 import ./expressions { Fault }
 import ./interpreter
 import ./keys { Change, Key, Values }
@@ -235,6 +235,9 @@ fn Engine.wait_between(self, waiter: TransactionId, blocker: TransactionId) -> W
 }
 
 fn Engine.break_circle(edit self, circle: [TransactionId]) -> Deadlock {
+  // Nobody loses work except in a real deadlock.
+  proved require every at in 0..circle.size { @blockers_of(circle[at]).has(next_in(circle, at)) }
+
   // Only one transaction is rewound, and it isn't the oldest of the circle.
   claim Engine.give_way.calls.size <= 1
   claim before Engine.give_way(_, rewound_id, _, _) {
