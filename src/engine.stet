@@ -5,9 +5,11 @@ import ./deadlock { Member, Rewind, Wait, next_in }
 import ./expressions { Fault }
 import ./interpreter
 import ./keys { Change, Key, Values }
-import ./locks { LockTable, Mode, Request, TransactionId, are_compatible }
+import ./locks { LockTable, Mode, Request, TransactionId, are_compatible, has_same_queues }
 import ./script { Program }
-import ./transaction { Transaction }
+import ./transaction { Transaction, hold_in }
+
+part engine_terms
 
 // With a limit of 0, every victim restarts. With no seed, the sessions take turns in order.
 pub data Settings { savepoint_limit: Size, seed: Int? = none }
@@ -58,8 +60,28 @@ pub type Engine {
   locks: LockTable = LockTable.new(),
   transactions_begun: Int = 0,
 }
+  // The lock table agrees with each transaction until it ends, and has just their requests.
+  claim every key: Key, id: TransactionId {
+    @locks.mode(key, id) == own_mode(@running, id, key)
+      or (Int(id) < @transactions_begun and not @running.has(id))
+  }
+  claim every key: Key, request: Request {
+    @locks.is_queued(key, request)
+      == is_in_state(@running, request.owner, :wants(key, request.mode))
+  }
+  // No id is used twice, and every transaction has the limit that was asked for.
+  claim every id, current in @running {
+    Int(id) < @transactions_begun and current.work.savepoint_limit == @savepoint_limit
+  }
+  // A transaction that's waiting, or has given way, gets no turn.
+  claim every id: TransactionId {
+    @ready.items().count_of(id) <= Int(is_in_state(@running, id, :ready))
+  }
+  claim every method { @savepoint_limit == old @savepoint_limit }
 
 pub fn Engine.new(programs: [Program], settings: Settings) -> Engine {
+  claim result.savepoint_limit == settings.savepoint_limit
+
   sessions = List.filled_by(programs.size, session => Size(session))
   Engine {
     programs,
@@ -129,22 +151,38 @@ fn Engine.begin(edit self, session: Size, position: Size, variables: [Int]) {
 }
 
 fn Engine.next_ready(edit self) -> TransactionId {
+  claim @has_turn(result)
+
   first = @ready.pop_front() else panic("every circle is broken, so somebody can run")
   if edit @rng is some(rng) {
     place = rng.below(@ready.size + 1)
-    if place < @ready.size { return replace(edit @ready[place], first) }
+    if place < @ready.size {
+      spec others = @ready.items()
+      chosen = replace(edit @ready[place], first)
+      prove @ready.items() == others.with_item_at(place, first)
+      prove old @ready.items() == [first] + others
+      prove every id: TransactionId {
+        @ready.items().count_of(id) + Int(id == chosen) == old @ready.items().count_of(id)
+      }
+
+      return chosen
+    }
   }
 
   first
 }
 
 fn Engine.wake(edit self, id: TransactionId) {
+  proved require @running.get(id)?.state is some(:gave_way(_))
+
   @running[id].state = :ready
   @ready.push_back(id)
 }
 
 // The end of a session commits, unless its last transaction neither locked nor printed anything.
 fn Engine.finish_session(edit self, id: TransactionId) -> List<Event> {
+  proved require @has_turn(id)
+
   ended = @release(id)
   if ended.work.holds.is_empty() and ended.work.printed.is_empty() { return [] }
   [@record_ending(ended, :committed(ended.work.changes()))]
@@ -152,6 +190,8 @@ fn Engine.finish_session(edit self, id: TransactionId) -> List<Event> {
 
 // Ends a transaction, and begins its session's next one unless it failed.
 fn Engine.end(edit self, id: TransactionId, take outcome: Outcome) -> Event {
+  proved require @has_turn(id)
+
   ended = @release(id)
   if outcome is not :failed(_, _) {
     @begin(ended.session, ended.work.position, ended.work.variables)
@@ -173,8 +213,14 @@ fn Engine.record_ending(edit self, ended: Running, take outcome: Outcome) -> Eve
 
 // Removes a transaction, and wakes those that were only waiting for it.
 fn Engine.release(edit self, id: TransactionId) -> Running {
+  proved require @has_turn(id)
+  claim every key: Key { @locks.mode(key, id) is :unlocked }
+
   ended = @running.swap_remove(id) else panic("only a running transaction has turns")
   for key, _ in ended.work.holds {
+    invariant not @running.has(id) and Int(id) < @transactions_begun
+    invariant every held: Key { _rest.has(held) or @locks.mode(held, id) is :unlocked }
+
     @locks.weaken(key, id, :unlocked)
     @grant(key)
   }
@@ -188,13 +234,34 @@ fn Engine.release(edit self, id: TransactionId) -> Running {
 }
 
 fn Engine.grant(edit self, key: Key) {
-  for request in @locks.grant(key) {
-    @running[request.owner].work.acquire(key, request.mode)
-    @wake(request.owner)
+  claim every id: TransactionId { is_undisturbed(old @running, @running, id) }
+  claim every held: Key, id: TransactionId {
+    @running.has(id) or @locks.mode(held, id) == (old @locks).mode(held, id)
+  }
+
+  granted = @locks.grant(key)
+  for at, request in granted {
+    invariant every id: TransactionId { is_undisturbed(old @running, @running, id) }
+    invariant every i in 0..at { is_in_state(@running, granted[i].owner, :ready) }
+    invariant every id: TransactionId {
+      identical(@running.get(id), (old @running).get(id))
+        or any i in 0..at { granted[i].owner == id }
+    }
+
+    invariant every id: TransactionId {
+      @ready.items().count_of(id) <= Int(is_in_state(@running, id, :ready))
+    }
+
+    edit waiter = @running[request.owner]
+    waiter.work.acquire(key, request.mode)
+    waiter.state = :ready
+    @ready.push_back(request.owner)
   }
 }
 
 fn Engine.request_lock(edit self, id: TransactionId, key: Key, mode: Mode) -> List<Event> {
+  proved require @has_turn(id)
+
   @running[id].state = :wants(key, mode)
   @locks.request(key, Request { owner: id, mode })
   @grant(key)
@@ -273,8 +340,20 @@ fn Engine.break_circle(edit self, circle: [TransactionId]) -> Deadlock {
 // Rewinds the victim, and parks it until the oldest ends. A victim that resumed at once could take
 // its locks back, and two transactions could then rewind each other for ever.
 fn Engine.give_way(edit self, victim: TransactionId, savepoint: Size, oldest: TransactionId) {
+  proved require not is_in_state(@running, victim, :ready)
+
   var keys = @running[victim].work.rewind(savepoint)
-  for key in keys {
+  for at, key in keys {
+    invariant has_same_queues(@locks, old @locks)
+    invariant every held: Key, owner: TransactionId {
+      @locks.mode(held, owner)
+        == if owner == victim and keys[..at].has(held) {
+          own_mode(@running, victim, held)
+        } else {
+          (old @locks).mode(held, owner)
+        }
+    }
+
     @locks.weaken(key, victim, @running[victim].work.hold(key).mode())
   }
 

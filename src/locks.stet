@@ -27,17 +27,41 @@ claim every a: Mode, b: Mode {
 
 pub data Request { owner: TransactionId, mode: Mode } where mode is not :unlocked
 
+pub spec fn is_oldest_first(requests: [Request]) -> Bool {
+  every j in 0..requests.size {
+    every i in 0..j { requests[i].owner < requests[j].owner }
+  }
+}
+
 // The lock on one key. All of its holders have the same mode, and its waiters are oldest first.
 type Lock { mode: Mode = :shared, holders: Set<TransactionId> = Set(), waiters: List<Request> = [] }
   claim @mode is :shared or (@mode is :exclusive and @holders.size <= 1)
+  claim is_oldest_first(@waiters)
 
 // Only `grant` gives out locks, so call it after each of the other changes.
 pub type LockTable { locks: Map<Key, Lock> = Map() }
 
-pub fn LockTable.new() -> LockTable { LockTable {} }
+pub fn LockTable.new() -> LockTable {
+  claim every key: Key, owner: TransactionId { result.mode(key, owner) is :unlocked }
+  claim every key: Key, request: Request { not result.is_queued(key, request) }
+
+  LockTable {}
+}
 
 pub fn LockTable.mode(self, key: Key, owner: TransactionId) -> Mode {
   if @locks.get(key) is some(lock) and lock.holders.has(owner) { lock.mode } else { :unlocked }
+}
+
+pub spec fn LockTable.is_queued(self, key: Key, request: Request) -> Bool {
+  @locks.get(key) is some(lock) and lock.waiters.has(request)
+}
+
+pub spec fn has_same_modes(a: LockTable, b: LockTable) -> Bool {
+  every key: Key, owner: TransactionId { a.mode(key, owner) == b.mode(key, owner) }
+}
+
+pub spec fn has_same_queues(a: LockTable, b: LockTable) -> Bool {
+  every key: Key, request: Request { a.is_queued(key, request) == b.is_queued(key, request) }
 }
 
 // While one transaction has a key exclusively, no other has any lock on it.
@@ -53,16 +77,45 @@ pub proof fn a_writer_is_alone(
 }
 
 pub fn LockTable.request(edit self, key: Key, request: Request) {
+  proved require every other: Request {
+    if @is_queued(key, other) { other.owner != request.owner }
+  }
+
+  claim has_same_modes(self, old self)
+  claim every any_key: Key, other: Request {
+    @is_queued(any_key, other)
+      == ((old self).is_queued(any_key, other) or (any_key == key and other == request))
+  }
+
   edit waiters = @locks.get_or_insert(key, Lock {}).waiters
   waiters.insert(waiters.partition_point(other => other.owner < request.owner), request)
 }
 
 pub fn LockTable.withdraw(edit self, key: Key, owner: TransactionId) {
+  claim has_same_modes(self, old self)
+  claim every any_key: Key, request: Request {
+    @is_queued(any_key, request)
+      == ((old self).is_queued(any_key, request)
+        and not (any_key == key and request.owner == owner))
+  }
+
   @locks[key].waiters.retain(waiter => waiter.owner != owner)
 }
 
 // Lowers an owner's lock to this mode. It does nothing if the lock is no stronger than that.
 pub fn LockTable.weaken(edit self, key: Key, owner: TransactionId, mode: Mode) {
+  claim has_same_queues(self, old self)
+  claim every any_key: Key, holder: TransactionId {
+    @mode(any_key, holder)
+      == if any_key == key
+          and holder == owner
+          and mode.strength < (old self).mode(key, owner).strength {
+            mode
+          } else {
+            (old self).mode(any_key, holder)
+          }
+  }
+
   if @mode(key, owner).strength <= mode.strength { return }
   edit lock = @locks[key]
   if mode is :unlocked { lock.holders.swap_remove(owner) } else { lock.mode = mode }
@@ -70,6 +123,23 @@ pub fn LockTable.weaken(edit self, key: Key, owner: TransactionId, mode: Mode) {
 
 // Grants and returns every request on this key that has nothing left to wait for.
 pub fn LockTable.grant(edit self, key: Key) -> List<Request> {
+  // Each of those was queued, and now has its lock.
+  claim is_oldest_first(result)
+  claim every request in result {
+    (old self).is_queued(key, request) and @mode(key, request.owner) == request.mode
+  }
+
+  // No other lock changes, and every other request stays queued.
+  claim every any_key: Key, owner: TransactionId {
+    @mode(any_key, owner) == (old self).mode(any_key, owner)
+      or (any_key == key and any request in result { request.owner == owner })
+  }
+
+  claim every any_key: Key, request: Request {
+    @is_queued(any_key, request)
+      == ((old self).is_queued(any_key, request) and not (any_key == key and result.has(request)))
+  }
+
   edit lock = @locks.get(key) else return []
   granted = lock.grant()
   if lock.holders.is_empty() { @locks.swap_remove(key) }
@@ -92,9 +162,47 @@ pub fn LockTable.waiters_ahead(self, key: Key, request: Request) -> List<Transac
   })
 }
 
+spec fn Lock.mode_of(self, owner: TransactionId) -> Mode { mode_among(@holders, @mode, owner) }
+
+spec fn mode_among(holders: Set<TransactionId>, mode: Mode, owner: TransactionId) -> Mode {
+  if holders.has(owner) { mode } else { :unlocked }
+}
+
 fn Lock.grant(edit self) -> List<Request> {
+  spec queue = old @waiters
+  claim is_oldest_first(result)
+  claim every request in result {
+    queue.has(request) and @mode_of(request.owner) == request.mode
+  }
+
+  claim every owner: TransactionId {
+    @mode_of(owner) == (old self).mode_of(owner) or any request in result { request.owner == owner }
+  }
+
+  claim every request: Request {
+    @waiters.has(request) == (queue.has(request) and not result.has(request))
+  }
+
+  claim if @holders.is_empty() { @waiters.is_empty() }
+
   var granted = List<Request>(), is_writer_waiting = false
-  for request in replace(edit @waiters, []) {
+  for at, request in replace(edit @waiters, []) {
+    invariant is_oldest_first(granted) and is_oldest_first(@waiters)
+    invariant every other in granted {
+      queue[..at].has(other) and mode_among(@holders, @mode, other.owner) == other.mode
+    }
+
+    invariant every owner: TransactionId {
+      mode_among(@holders, @mode, owner) == (old self).mode_of(owner)
+        or any other in granted { other.owner == owner }
+    }
+
+    invariant every other: Request {
+      @waiters.has(other) == (queue[..at].has(other) and not granted.has(other))
+    }
+
+    invariant if @holders.is_empty() { @waiters.is_empty() and not is_writer_waiting }
+
     if @has_room_for(request) and (request.mode is :exclusive or not is_writer_waiting) {
       @holders.add(request.owner)
       @mode = request.mode

@@ -269,6 +269,10 @@ pub fn Transaction.rewind(edit self, index: Size) -> List<Key> {
     result.has(key) or hold_in(@holds, key) == hold_in(old @holds, key)
   }
 
+  claim every key: Key {
+    hold_in(@holds, key).mode().strength <= hold_in(old @holds, key).mode().strength
+  }
+
   var changed = List<Key>()
   for later in reverse index..@savepoints.size {
     invariant every key: Key {
