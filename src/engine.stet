@@ -7,7 +7,7 @@ import ./interpreter
 import ./keys { Change, Key, Values }
 import ./locks { LockTable, Mode, Request, TransactionId, are_compatible, has_same_queues }
 import ./script { Program }
-import ./transaction { Transaction, hold_in }
+import ./transaction { Savepoint, Transaction, hold_in, is_at, latest_freeing }
 
 part engine_terms
 
@@ -49,13 +49,15 @@ type Running {
   victims: List<TransactionId> = [],
 }
 
+type Transactions = Map<TransactionId, Running>
+
 pub type Engine {
   pub readonly totals: Totals = Totals {},
   programs: [Program],
   savepoint_limit: Size,
   rng: random.Rng?,
   not_joined: List<Size>,  // The next session to join is last.
-  running: Map<TransactionId, Running> = Map(),
+  running: Transactions = Map(),
   ready: Deque<TransactionId> = Deque(),
   locks: LockTable = LockTable.new(),
   transactions_begun: Int = 0,
@@ -301,6 +303,25 @@ fn Engine.wait_between(self, waiter: TransactionId, blocker: TransactionId) -> W
   Wait { waiter, blocker, reason: if is_in_queue { :queued(key) } else { :held(key, mode) } }
 }
 
+// Returns why each member waits for the next, and what that next one would lose by giving way.
+fn Engine.assess_circle(self, circle: [TransactionId]) -> (List<Wait>, List<Member>) {
+  claim result.1.size == circle.size
+  claim every at in 0..circle.size { is_assessed(result.1[at], @running, circle, at) }
+  claim every id in circle {
+    any member in result.1 { member.id == id }
+  }
+
+  waits =
+    List.filled_by(circle.size, at => @wait_between(circle[at], circle[(at + 1) % circle.size]))
+  members = waits.map(wait => deadlock.assess(wait, @running[wait.blocker].work))
+  prove every at in 0..circle.size { members[at].id == next_in(circle, at) }
+  prove every at in 0..circle.size {
+    members[if at == 0 { circle.size - 1 } else { at - 1 }].id == circle[at]
+  }
+
+  (waits, members)
+}
+
 fn Engine.break_circle(edit self, circle: [TransactionId]) -> Deadlock {
   // Nobody loses work except in a real deadlock.
   proved require every at in 0..circle.size { @blockers_of(circle[at]).has(next_in(circle, at)) }
@@ -311,9 +332,33 @@ fn Engine.break_circle(edit self, circle: [TransactionId]) -> Deadlock {
     circle.has(rewound_id) and any id in circle { id < rewound_id }
   }
 
-  waits =
-    List.filled_by(circle.size, at => @wait_between(circle[at], circle[(at + 1) % circle.size]))
-  members = waits.map(wait => deadlock.assess(wait, @running[wait.blocker].work))
+  claim any id in circle { id < result.victim }
+
+  // It's back at its latest savepoint that frees the contested lock.
+  claim any at in 0..circle.size {
+    next_in(circle, at) == result.victim
+      and rewind_target(old @running, circle, at) is some(point)
+      and @is_back_at(result.victim, point)
+  }
+
+  // No member but the oldest would have lost less, and no younger one would have lost the same.
+  claim is_cheapest(
+    old @running,
+    circle,
+    result.victim,
+    steps_lost(old @running, @running, result.victim),
+  )
+
+  // It waits for the oldest, nobody else loses anything, and its loss is counted.
+  claim circle.min() is some(elder) and is_in_state(@running, result.victim, :gave_way(elder))
+  claim every id: TransactionId {
+    id == result.victim or is_undisturbed(old @running, @running, id)
+  }
+
+  claim @totals.steps_lost
+    == old @totals.steps_lost + steps_lost(old @running, @running, result.victim)
+
+  (waits, members) = @assess_circle(circle)
   victim = deadlock.choose_victim(members) else panic("the youngest holds a contested lock")
   rewind = victim.rewind else panic("a victim has a rewind")
   oldest = circle.min() else panic("a circle isn't empty")
@@ -341,6 +386,11 @@ fn Engine.break_circle(edit self, circle: [TransactionId]) -> Deadlock {
 // its locks back, and two transactions could then rewind each other for ever.
 fn Engine.give_way(edit self, victim: TransactionId, savepoint: Size, oldest: TransactionId) {
   proved require not is_in_state(@running, victim, :ready)
+  claim (old @running).get(victim) is some(was)
+    and savepoint < was.work.savepoints.size
+    and @is_back_at(victim, was.work.savepoints[savepoint])
+  claim is_in_state(@running, victim, :gave_way(oldest))
+  claim every id: TransactionId { id == victim or is_undisturbed(old @running, @running, id) }
 
   var keys = @running[victim].work.rewind(savepoint)
   for at, key in keys {
@@ -363,5 +413,10 @@ fn Engine.give_way(edit self, victim: TransactionId, savepoint: Size, oldest: Tr
   }
 
   @running[oldest].victims.push(victim)
-  for key in keys { @grant(key) }
+  spec rewound = @running
+  for key in keys {
+    invariant every id: TransactionId { is_undisturbed(rewound, @running, id) }
+
+    @grant(key)
+  }
 }

@@ -2,11 +2,11 @@
 part of engine
 
 // The lock that a transaction's own work says that it has. One that isn't running has none.
-spec fn own_mode(running: Map<TransactionId, Running>, id: TransactionId, key: Key) -> Mode {
+spec fn own_mode(running: Transactions, id: TransactionId, key: Key) -> Mode {
   if running.get(id) is some(current) { hold_in(current.work.holds, key).mode() } else { :unlocked }
 }
 
-spec fn is_in_state(running: Map<TransactionId, Running>, id: TransactionId, state: State) -> Bool {
+spec fn is_in_state(running: Transactions, id: TransactionId, state: State) -> Bool {
   running.get(id) is some(current) and current.state == state
 }
 
@@ -15,17 +15,79 @@ spec fn Engine.has_turn(self, id: TransactionId) -> Bool {
   is_in_state(@running, id, :ready) and not @ready.items().has(id)
 }
 
-// Whether a transaction is just as it was, unless it has been given the lock that it waited for.
-spec fn is_undisturbed(
-  before: Map<TransactionId, Running>,
-  after: Map<TransactionId, Running>,
-  id: TransactionId,
+// Whether a transaction's work and state are as they were, unless it got the lock that it wanted.
+spec fn is_undisturbed(before: Transactions, after: Transactions, id: TransactionId) -> Bool {
+  (some(was), some(now)) =
+    (before.get(id), after.get(id)) else return before.has(id) == after.has(id)
+  now.session == was.session
+    and if was.state is :wants(key, mode) and now.state is :ready {
+      transaction.has_only_gained(was.work, now.work, key, mode)
+    } else {
+      identical(now.work, was.work) and now.state == was.state
+    }
+}
+
+// Where the next member of a circle would have to rewind to, for the one at this position to get
+// its lock. It's none if the next one doesn't hold that lock.
+spec fn rewind_target(running: Transactions, circle: [TransactionId], at: Int) -> Savepoint? {
+  require 0 <= at < circle.size
+
+  (some(waiter), some(holder)) =
+    (running.get(circle[at]), running.get(next_in(circle, at))) else return none
+  :wants(key, wanted) = waiter.state else return none
+  if not transaction.blocks(holder.work.holds, key, wanted) { return none }
+  holder.work.savepoints[latest_freeing(holder.work, key, wanted)]
+}
+
+spec fn steps_of(running: Transactions, id: TransactionId) -> Int {
+  if running.get(id) is some(current) { current.work.steps } else { 0 }
+}
+
+spec fn steps_lost(before: Transactions, after: Transactions, id: TransactionId) -> Int {
+  steps_of(before, id) - steps_of(after, id)
+}
+
+// Whether each member that could have been the victim would lose more, or as much and is no
+// younger.
+spec fn is_cheapest(
+  running: Transactions,
+  circle: [TransactionId],
+  victim: TransactionId,
+  loss: Int,
 ) -> Bool {
-  identical(after.get(id), before.get(id))
-    or (before.get(id) is some(was)
-      and after.get(id) is some(now)
-      and was.state is :wants(key, mode)
-      and now.state is :ready
-      and now.session == was.session
-      and transaction.has_only_gained(was.work, now.work, key, mode))
+  every at in 0..circle.size {
+    rival = next_in(circle, at)
+    if rewind_target(running, circle, at) is some(point) and (any id in circle { id < rival }) {
+      rival_loss = steps_of(running, rival) - point.steps
+      loss < rival_loss or (loss == rival_loss and victim >= rival)
+    }
+  }
+}
+
+// Whether a transaction is just as a savepoint recorded it, in its own work and in the lock table.
+spec fn Engine.is_back_at(self, id: TransactionId, point: Savepoint) -> Bool {
+  @running.get(id) is some(current)
+    and is_at(current.work, point)
+    and every key: Key { @locks.mode(key, id) == hold_in(point.holds, key).mode() }
+}
+
+// Whether a member says truly what the next one after this position would lose.
+spec fn is_assessed(
+  member: Member,
+  running: Transactions,
+  circle: [TransactionId],
+  at: Int,
+) -> Bool {
+  require 0 <= at < circle.size
+
+  member.id == next_in(circle, at)
+    and running.get(member.id) is some(holder)
+    and if rewind_target(running, circle, at) is some(point) {
+      member.rewind is some(rewind)
+        and rewind.savepoint < holder.work.savepoints.size
+        and identical(holder.work.savepoints[rewind.savepoint], point)
+        and rewind.steps_lost == holder.work.steps - point.steps
+    } else {
+      member.rewind is none
+    }
 }

@@ -105,6 +105,14 @@ pub spec fn blocks(holds: Map<Key, Hold>, key: Key, wanted: Mode) -> Bool {
   not are_compatible(hold_in(holds, key).mode(), wanted)
 }
 
+// The spec's "latest savepoint that frees the contested lock". The start frees every lock.
+pub spec fn latest_freeing(work: Transaction, key: Key, wanted: Mode) -> Int {
+  claim 0 <= result < work.savepoints.size
+    and not blocks(work.savepoints[result].holds, key, wanted)
+
+  work.savepoints.find_last_where(point => not blocks(point.holds, key, wanted)) else 0
+}
+
 pub type Transaction {
   pub position: Size,  // of the next instruction
   pub variables: List<Int>,
@@ -230,6 +238,7 @@ pub fn Transaction.changes(self) -> List<Change> {
 // Returns the index of the latest savepoint at which another transaction could have had this lock.
 pub fn Transaction.latest_savepoint_freeing(self, key: Key, wanted: Mode) -> Size {
   claim result < @savepoints.size
+  claim result == latest_freeing(self, key, wanted)
   claim are_compatible(hold_in(@savepoints[result].holds, key).mode(), wanted)
   claim every later in result + 1..@savepoints.size {
     not are_compatible(hold_in(@savepoints[later].holds, key).mode(), wanted)
