@@ -79,7 +79,30 @@ pub type Engine {
   claim every id: TransactionId {
     @ready.items().count_of(id) <= Int(is_in_state(@running, id, :ready))
   }
+  // A victim is on the list of the transaction that it gave way to, whose end wakes it.
+  claim every id, current in @running {
+    if current.state is :gave_way(elder) {
+      Int(elder) < @transactions_begun
+        and if @running.get(elder) is some(awaited) { awaited.victims.has(id) }
+    }
+  }
   claim every method { @savepoint_limit == old @savepoint_limit }
+
+// The harm to rule out is that somebody reads or overwrites unfinished work. Both need a lock.
+pub proof fn unfinished_writes_are_private(
+  engine: Engine,
+  key: Key,
+  writer: TransactionId,
+  other: TransactionId,
+) {
+  claim if other != writer
+      and engine.running.get(writer) is some(current)
+      and hold_in(current.work.holds, key) is :written(_) {
+    own_mode(engine.running, other, key) is :unlocked
+  }
+
+  locks.a_writer_is_alone(engine.locks, key, writer, other)
+}
 
 pub fn Engine.new(programs: [Program], settings: Settings) -> Engine {
   claim result.savepoint_limit == settings.savepoint_limit
@@ -113,6 +136,7 @@ pub fn Engine.is_finished(self) -> Bool { @running.is_empty() and @not_joined.is
 // its locks are already released.
 pub fn Engine.turn(edit self, committed: Values) -> List<Event> {
   require not @is_finished()
+  claim never uses Transaction.rewind except [Engine.break_circle]
 
   @join_sessions()
   id = @next_ready()
@@ -217,17 +241,25 @@ fn Engine.record_ending(edit self, ended: Running, take outcome: Outcome) -> Eve
 fn Engine.release(edit self, id: TransactionId) -> Running {
   proved require @has_turn(id)
   claim every key: Key { @locks.mode(key, id) is :unlocked }
+  claim every victim: TransactionId { not is_in_state(@running, victim, :gave_way(id)) }
 
   ended = @running.swap_remove(id) else panic("only a running transaction has turns")
   for key, _ in ended.work.holds {
     invariant not @running.has(id) and Int(id) < @transactions_begun
     invariant every held: Key { _rest.has(held) or @locks.mode(held, id) is :unlocked }
+    invariant every other: TransactionId {
+      if is_in_state(@running, other, :gave_way(id)) { ended.victims.has(other) }
+    }
 
     @locks.weaken(key, id, :unlocked)
     @grant(key)
   }
 
-  for victim in ended.victims {
+  for at, victim in ended.victims {
+    invariant every other: TransactionId {
+      if is_in_state(@running, other, :gave_way(id)) { ended.victims[at..].has(other) }
+    }
+
     // It may have given way to another transaction since.
     if @running.get(victim)?.state == :gave_way(id) { @wake(victim) }
   }
@@ -242,9 +274,23 @@ fn Engine.grant(edit self, key: Key) {
   }
 
   granted = @locks.grant(key)
+  prove every request in granted {
+    is_in_state(@running, request.owner, :wants(key, request.mode))
+  }
+
   for at, request in granted {
+    invariant every id: TransactionId {
+      @running.get(id)?.victims == (old @running).get(id)?.victims
+    }
+
     invariant every id: TransactionId { is_undisturbed(old @running, @running, id) }
     invariant every i in 0..at { is_in_state(@running, granted[i].owner, :ready) }
+    invariant every i in 0..at {
+      every held: Key {
+        own_mode(@running, granted[i].owner, held) == @locks.mode(held, granted[i].owner)
+      }
+    }
+
     invariant every id: TransactionId {
       identical(@running.get(id), (old @running).get(id))
         or any i in 0..at { granted[i].owner == id }
@@ -286,6 +332,8 @@ fn Engine.break_deadlocks(edit self, waiter: TransactionId) -> List<Event> {
 }
 
 fn Engine.blockers_of(self, waiter: TransactionId) -> List<TransactionId> {
+  claim every other, _ in @running { result.has(other) == waits_for(@running, waiter, other) }
+
   match @running[waiter].state {
     :ready => []
     :gave_way(blocker) => [blocker]
@@ -357,6 +405,11 @@ fn Engine.break_circle(edit self, circle: [TransactionId]) -> Deadlock {
 
   claim @totals.steps_lost
     == old @totals.steps_lost + steps_lost(old @running, @running, result.victim)
+
+  // The harm to rule out is a victim that was in nobody's way, or that still is.
+  claim any id in circle {
+    waits_for(old @running, id, result.victim) and not waits_for(@running, id, result.victim)
+  }
 
   (waits, members) = @assess_circle(circle)
   victim = deadlock.choose_victim(members) else panic("the youngest holds a contested lock")

@@ -27,6 +27,22 @@ spec fn is_undisturbed(before: Transactions, after: Transactions, id: Transactio
     }
 }
 
+// Whether one transaction has given way to another, wants a lock that it holds, or is a reader
+// behind it in a queue.
+spec fn waits_for(running: Transactions, waiter: TransactionId, other: TransactionId) -> Bool {
+  current = running.get(waiter) else return false
+  match current.state {
+    :ready => false
+    :gave_way(elder) => other == elder
+    :wants(key, mode) => {
+      (other != waiter and not are_compatible(own_mode(running, other, key), mode))
+        or (mode is :shared
+          and other < waiter
+          and is_in_state(running, other, :wants(key, :exclusive)))
+    }
+  }
+}
+
 // Where the next member of a circle would have to rewind to, for the one at this position to get
 // its lock. It's none if the next one doesn't hold that lock.
 spec fn rewind_target(running: Transactions, circle: [TransactionId], at: Int) -> Savepoint? {

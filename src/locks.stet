@@ -148,6 +148,11 @@ pub fn LockTable.grant(edit self, key: Key) -> List<Request> {
 
 // Returns the transactions whose locks rule out this request.
 pub fn LockTable.conflicting_holders(self, key: Key, request: Request) -> List<TransactionId> {
+  claim every other: TransactionId {
+    result.has(other)
+      == (other != request.owner and not are_compatible(@mode(key, other), request.mode))
+  }
+
   lock = @locks[key]
   if are_compatible(lock.mode, request.mode) { return [] }
   lock.holders.filter_map(holder => if holder != request.owner { holder } else { none })
@@ -156,6 +161,13 @@ pub fn LockTable.conflicting_holders(self, key: Key, request: Request) -> List<T
 // Returns the waiters that this request may not pass. A reader stays behind older writers, or else
 // a stream of readers could keep a writer out for ever.
 pub fn LockTable.waiters_ahead(self, key: Key, request: Request) -> List<TransactionId> {
+  claim every other: TransactionId {
+    result.has(other)
+      == (request.mode is :shared
+        and other < request.owner
+        and @is_queued(key, Request { owner: other, mode: :exclusive }))
+  }
+
   if request.mode is :exclusive { return [] }
   @locks[key].waiters.filter_map(other => {
     if other.owner < request.owner and other.mode is :exclusive { other.owner } else { none }
