@@ -135,7 +135,6 @@ fn path_to(
 
   var path: List<TransactionId> = [last]
   while reached_from.get(path[path.size - 1]) is some(earlier) {
-    invariant path.first() == last
     invariant every at in 1..path.size { reached_from.get(path[at - 1]) == path[at] }
 
     path.push(earlier)

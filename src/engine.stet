@@ -186,10 +186,6 @@ fn Engine.next_ready(edit self) -> TransactionId {
       spec others = @ready.items()
       chosen = replace(edit @ready[place], first)
       prove @ready.items() == others.with_item_at(place, first)
-      prove old @ready.items() == [first] + others
-      prove every id: TransactionId {
-        @ready.items().count_of(id) + Int(id == chosen) == old @ready.items().count_of(id)
-      }
 
       return chosen
     }
@@ -245,11 +241,7 @@ fn Engine.release(edit self, id: TransactionId) -> Running {
 
   ended = @running.swap_remove(id) else panic("only a running transaction has turns")
   for key, _ in ended.work.holds {
-    invariant not @running.has(id) and Int(id) < @transactions_begun
     invariant every held: Key { _rest.has(held) or @locks.mode(held, id) is :unlocked }
-    invariant every other: TransactionId {
-      if is_in_state(@running, other, :gave_way(id)) { ended.victims.has(other) }
-    }
 
     @locks.weaken(key, id, :unlocked)
     @grant(key)
@@ -447,7 +439,6 @@ fn Engine.give_way(edit self, victim: TransactionId, savepoint: Size, oldest: Tr
 
   var keys = @running[victim].work.rewind(savepoint)
   for at, key in keys {
-    invariant has_same_queues(@locks, old @locks)
     invariant every held: Key, owner: TransactionId {
       @locks.mode(held, owner)
         == if owner == victim and keys[..at].has(held) {

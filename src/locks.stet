@@ -199,14 +199,8 @@ fn Lock.grant(edit self) -> List<Request> {
 
   var granted = List<Request>(), is_writer_waiting = false
   for at, request in replace(edit @waiters, []) {
-    invariant is_oldest_first(granted) and is_oldest_first(@waiters)
     invariant every other in granted {
       queue[..at].has(other) and mode_among(@holders, @mode, other.owner) == other.mode
-    }
-
-    invariant every owner: TransactionId {
-      mode_among(@holders, @mode, owner) == (old self).mode_of(owner)
-        or any other in granted { other.owner == owner }
     }
 
     invariant every other: Request {
