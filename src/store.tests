@@ -1,3 +1,4 @@
+import error
 import system { FakeDisk }
 import ./keys { Key }
 
@@ -102,4 +103,14 @@ test "a checkpoint that doesn't fit on the disk loses nothing" {
   Disk.restart(each(0..10))
   found = load("db")
   expect found == store.values and (found.size, found[item(0)], found[item(1)]) == (500, -1, -2)
+}
+
+test "a reader tries 100 times, and then gives up" {
+  var store = open("db")
+  store.commit([first_change])
+  for _ in 0..99 { Disk.read_at.answer_next(:failed(:busy)) }
+  expect load("db") == store.values
+
+  for _ in 0..100 { Disk.read_at.answer_next(:failed(:busy)) }
+  expect load("db") fails error.Error { cause: :busy, .. }
 }
