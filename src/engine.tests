@@ -84,6 +84,17 @@ test "a circle can pass through a queue" {
   expect result.log == ["reader rewinds to line 3", "holder", "writer", "reader 1"]
 }
 
+// The middle one has to give way to the elder, and that frees q too.
+test "nobody is rewound for a circle that another victim breaks anyway" {
+  result = run("""
+    session elder \{ {each("", "x = 0;")} read x = k; for i in 1 to 3 \{} write p = 1 }
+    session middle \{ write p = 2; write q = 2; for i in 1 to 200 \{} write k = 2 }
+    session younger \{ read x = k; for i in 1 to 100 \{} write q = 3 }
+    """)
+  expect result.log.filter(line => line.contains("rewinds")) == ["middle rewinds to line 2"]
+  expect result.totals.steps_lost == 203
+}
+
 test "age belongs to a transaction, and not to its session" {
   result = run(`
     session first { commit; write a = 1; for i in 1 to 5 {} write b = 1 }
