@@ -372,3 +372,51 @@ test "every deadlock of a random run is found, and broken by the rules" {
   expect coverage.overflows > 20 and coverage.divisions_by_zero > 20
   expect coverage.failed_with_waiters > 20 and coverage.failed_with_victims > 20
 }
+
+// Returns a script in which the last wait of `hub` closes several circles at once. They have no
+// other member in common, and their lengths, their members' ages and their costs are random.
+fn circles_with_a_hub(seed: Int) -> Text {
+  var rng = random.new(seed), sessions = List<Text>(), hub = ""
+  for circle in 0..2 + rng.below(3) {
+    size = 1 + rng.below(3)
+    for at in 0..size {
+      lock = if at == 0 { "read x = shared" } else { "write k[{circle}][{at}] = 1" }
+      wait = "write k[{circle}][{at + 1}] = 1"
+      body = "{idle(rng.below(10))} {lock} {idle(60 + rng.below(100))} {wait}"
+      sessions.push("session s{circle}_{at} \{ {body} }")
+    }
+
+    hub.add("write k[{circle}][{size}] = 1 {idle(rng.below(10))} ")
+  }
+
+  // The gate holds the hub back until the others are waiting.
+  sessions.push("session hub \{ {hub} {idle(rng.below(150))} read x = gate; write shared = 1 }")
+  rng.shuffle(edit sessions)
+  "session gate \{ write gate = 1 {idle(200)} } {sessions.join("\n")}"
+}
+
+fn idle(rounds: Int) -> Text { "for i in 1 to {rounds} \{}" }
+
+test "when one wait closes several circles, each of them loses just one member's work" {
+  var by_hub = 0, by_others = 0
+  for seed in 0..300 {
+    programs = script.parse(circles_with_a_hub(seed))
+    var engine = Engine.new(programs, Settings { savepoint_limit: [0, 1, 16][seed % 3] })
+    var broken = List<Deadlock>()
+    while broken.is_empty() {
+      for event in engine.turn(Values()) {
+        if event is :deadlock(circle) { broken.push(circle) }
+      }
+    }
+
+    engine.check_locks()
+    victims = broken.map(circle => circle.victim)
+    for circle in broken {
+      expect circle.members.count(member => victims.has(member.id)) == 1
+    }
+
+    if victims.size == 1 { by_hub += 1 } else { by_others += 1 }
+  }
+
+  expect by_hub > 20 and by_others > 20
+}
