@@ -313,14 +313,51 @@ fn Engine.request_lock(edit self, id: TransactionId, key: Key, mode: Mode) -> Li
 fn Engine.break_deadlocks(edit self, waiter: TransactionId) -> List<Event> {
   var events = List<Event>(), suspects: List<TransactionId> = [waiter]
   while suspects.pop() is some(suspect) {
-    circle = deadlock.find_circle(suspect, id => @blockers_of(id)) else continue
-    broken = @break_circle(circle)
-    suspects.push(broken.victim)
-    suspects.push(suspect)
-    events.push(:deadlock(broken))
+    circles = @circles_through(suspect)
+
+    // A later circle's victim may break an earlier circle too, but never the other way around.
+    for circle in reverse circles {
+      if not @is_circle(circle) { continue }
+      broken = @break_circle(circle)
+      suspects.push(broken.victim)
+      events.push(:deadlock(broken))
+    }
+
+    if not circles.is_empty() { suspects.push(suspect) }
   }
 
   events
+}
+
+// Returns circles through a waiter. Each is a shortest one without the victims of those before it.
+fn Engine.circles_through(self, waiter: TransactionId) -> List<List<TransactionId>> {
+  // If there's any circle through it, one is found.
+  claim every chain: List<TransactionId> {
+    if result.is_empty() and chain.first() == waiter { not @is_circle(chain) }
+  }
+
+  var circles = List<List<TransactionId>>(), victims = Set<TransactionId>()
+  loop {
+    invariant if circles.is_empty() { victims.is_empty() }
+
+    found = deadlock.find_circle(waiter, id => if victims.has(id) { [] } else { @blockers_of(id) })
+    circle = found else return circles
+    (_, members) = @assess_circle(circle)
+    victim = deadlock.choose_victim(members) else panic("the youngest holds a contested lock")
+    victims.add(victim.id)
+    circles.push(circle)
+  }
+}
+
+fn Engine.is_circle(self, members: [TransactionId]) -> Bool {
+  claim result
+    == every at in 0..members.size { @blockers_of(members[at]).has(next_in(members, at)) }
+
+  for at, id in members {
+    if not @blockers_of(id).has(members[(at + 1) % members.size]) { return false }
+  }
+
+  true
 }
 
 fn Engine.blockers_of(self, waiter: TransactionId) -> List<TransactionId> {
