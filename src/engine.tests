@@ -75,6 +75,18 @@ test "a victim is rewound further if the oldest needs another of its locks" {
   expect (result.totals.steps_lost, result.totals.steps_lost_by_restarts) == (2, 3)
 }
 
+// With full restarts, c loses 103 steps once. It only meets b because it has kept p.
+test "a victim that's rewound further after it has resumed still counts as one restart" {
+  text = `
+    session a { write z = 1; for i in 1 to 200 {} write k = 1 }
+    session b { for i in 1 to 201 {} write k = 2; write p = 2 }
+    session c { for i in 1 to 100 {} write p = 3; write k = 3; write z = 3 }
+    `
+  totals = run(text).totals
+  expect run(text, 0).totals.steps_lost == 103
+  expect (totals.deadlocks, totals.steps_lost, totals.steps_lost_by_restarts) == (2, 2, 103)
+}
+
 test "a circle can pass through a queue" {
   result = run(`
     session writer { for i in 1 to 5 {} write k = 1 }
