@@ -205,6 +205,10 @@ test "two transactions don't rewind each other for ever" {
 // A whole copy of each running transaction, for each number of steps that it has taken.
 type Copies = Map<TransactionId, List<Transaction>>
 
+// What restarting the same victims would have lost. `kept` has the steps that each was left with at
+// its last rewind.
+data Restarts { steps_lost: Int = 0, kept: Map<TransactionId, Int> = Map() }
+
 // How often the random runs reached the cases that matter.
 data Coverage {
   partial: Int = 0,
@@ -213,6 +217,8 @@ data Coverage {
   queued: Int = 0,
   gave_way: Int = 0,
   several_at_once: Int = 0,
+  kept_locks: Int = 0,  // that cost a victim another rewind, after it had resumed
+  new_locks: Int = 0,   // that cost it steps that it had kept
   rewinds_into_while: Int = 0,
   overflows: Int = 0,
   divisions_by_zero: Int = 0,
@@ -230,6 +236,7 @@ fn check_deadlock(
   broken: Deadlock,
   savepoints: Map<TransactionId, List<Size>>,
   edit copies: Copies,
+  edit restarts: Restarts,
   edit coverage: Coverage,
 ) {
   oldest = broken.waits.map(wait => wait.waiter).min()
@@ -254,6 +261,13 @@ fn check_deadlock(
     if wait.blocker != oldest { options.push((now - target, wait.blocker, target)) }
     if wait.blocker == broken.victim {
       coverage.downgrades += Int(history[target].hold(key).mode() is :shared)
+
+      // A restart would have freed a lock that it kept, and has lost the kept steps already.
+      kept = restarts.kept.put(broken.victim, target) else 0
+      was_kept = blocks(history[kept].hold(key).mode(), wanted)
+      restarts.steps_lost += if was_kept { now - kept } else { now }
+      coverage.kept_locks += Int(was_kept and now > kept)
+      coverage.new_locks += Int(not was_kept and target < kept)
     }
   }
 
@@ -330,6 +344,7 @@ fn audit(seed: Int, edit coverage: Coverage) {
   programs = script.parse(model.generate(seed).text)
   settings = settings_for(seed)
   var engine = Engine.new(programs, settings), values = Values(), copies = Copies(), turns = 0
+  var restarts = Restarts {}
   while not engine.is_finished() {
     turns += 1
     expect turns < max_turns
@@ -352,7 +367,7 @@ fn audit(seed: Int, edit coverage: Coverage) {
           :failed(_, fault) => coverage.count_failure(fault, states, engine)
         }
         :deadlock(broken) => {
-          check_deadlock(broken, savepoints, edit copies, edit coverage)
+          check_deadlock(broken, savepoints, edit copies, edit restarts, edit coverage)
           victims.push(broken.victim)
         }
       }
@@ -371,6 +386,7 @@ fn audit(seed: Int, edit coverage: Coverage) {
   }
 
   totals = engine.totals
+  expect totals.steps_lost_by_restarts == restarts.steps_lost
   expect totals.steps_lost <= totals.steps_lost_by_restarts
   expect settings.savepoint_limit > 0 or totals.steps_lost == totals.steps_lost_by_restarts
 }
@@ -381,6 +397,7 @@ test "every deadlock of a random run is found, and broken by the rules" {
   Coverage { partial, downgrades, choices, queued, gave_way, several_at_once, .. } = coverage
   expect [partial, downgrades, choices, queued, gave_way, several_at_once].all(count => count > 0)
   expect coverage.rewinds_into_while > 20
+  expect coverage.kept_locks > 20 and coverage.new_locks > 20
   expect coverage.overflows > 20 and coverage.divisions_by_zero > 20
   expect coverage.failed_with_waiters > 20 and coverage.failed_with_victims > 20
 }
