@@ -47,7 +47,12 @@ type Running {
   work: Transaction,
   state: State = :ready,
   victims: List<TransactionId> = [],
+  kept: Kept? = none,
 }
+
+// What a victim had left after its last rewind. `modes` only has the keys that it has asked for
+// since, as its other locks are still the same.
+type Kept { steps: Size, modes: Map<Key, Mode> = Map() }
 
 type Transactions = Map<TransactionId, Running>
 
@@ -302,7 +307,12 @@ fn Engine.grant(edit self, key: Key) {
 fn Engine.request_lock(edit self, id: TransactionId, key: Key, mode: Mode) -> List<Event> {
   proved require @has_turn(id)
 
-  @running[id].state = :wants(key, mode)
+  edit waiter = @running[id]
+  if edit waiter.kept is some(kept) {
+    _ = kept.modes.get_or_insert(key, waiter.work.hold(key).mode())
+  }
+
+  waiter.state = :wants(key, mode)
   @locks.request(key, Request { owner: id, mode })
   @grant(key)
   if @running[id].state is :ready { [] } else { @break_deadlocks(id) }
@@ -444,14 +454,14 @@ fn Engine.break_circle(edit self, circle: [TransactionId]) -> Deadlock {
   victim = deadlock.choose_victim(members) else panic("the youngest holds a contested lock")
   rewind = victim.rewind else panic("a victim has a rewind")
   oldest = circle.min() else panic("a circle isn't empty")
+  spec place = members.find(victim) else 0
+  prove place < circle.size and is_assessed(victim, @running, circle, place)
+  spec victim_place = if place + 1 == circle.size { 0 } else { place + 1 }
+  prove waits_for(@running, victim.id, next_in(circle, victim_place))
 
   @totals.deadlocks += 1
   @totals.steps_lost += rewind.steps_lost
-
-  // A victim that hasn't resumed yet has already been counted as losing everything.
-  if @running[victim.id].state is not :gave_way(_) {
-    @totals.steps_lost_by_restarts += victim.steps
-  }
+  @totals.steps_lost_by_restarts += @restart_loss(victim.id, waits)
 
   @give_way(victim.id, rewind.savepoint, oldest)
   rewound = @running[victim.id]
@@ -462,6 +472,17 @@ fn Engine.break_circle(edit self, circle: [TransactionId]) -> Deadlock {
     victim: victim.id,
     line: @programs[rewound.session].code[rewound.work.position].line,
   }
+}
+
+// Returns what a circle's victim would lose by restarting. If its last rewind kept the contested
+// lock, a restart would have freed that lock then, so the kept steps aren't counted a second time.
+fn Engine.restart_loss(self, victim: TransactionId, waits: [Wait]) -> Int {
+  some(:held(key, wanted)) = waits.first_where(wait => wait.blocker == victim)?.reason
+    else panic("a victim holds a contested lock")
+  work = @running[victim].work
+  kept = @running[victim].kept else return work.steps
+  kept_mode = kept.modes.get(key) else work.hold(key).mode()
+  if are_compatible(kept_mode, wanted) { work.steps } else { work.steps - kept.steps }
 }
 
 // Rewinds the victim, and parks it until the oldest ends. A victim that resumed at once could take
@@ -493,6 +514,7 @@ fn Engine.give_way(edit self, victim: TransactionId, savepoint: Size, oldest: Tr
     keys.push(key)
   }
 
+  @running[victim].kept = Kept { steps: @running[victim].work.steps }
   @running[oldest].victims.push(victim)
   spec rewound = @running
   for key in keys {

@@ -392,8 +392,9 @@ fn audit(seed: Int, edit coverage: Coverage) {
 }
 
 test "every deadlock of a random run is found, and broken by the rules" {
+  set_time_limit(120s)
   var coverage = Coverage {}
-  for seed in 0..500 { audit(seed, edit coverage) }
+  for seed in 0..1500 { audit(seed, edit coverage) }
   Coverage { partial, downgrades, choices, queued, gave_way, several_at_once, .. } = coverage
   expect [partial, downgrades, choices, queued, gave_way, several_at_once].all(count => count > 0)
   expect coverage.rewinds_into_while > 20
