@@ -1,0 +1,19 @@
+#!/bin/sh
+# Runs long queues for one key through the built program, $PROGRAM. It starts in an empty folder.
+set -eu
+
+"$PROGRAM" run db - < /dev/null
+
+# Runs 3,000 sessions with each of these bodies, which never deadlock. That takes seconds, and would
+# take minutes if the time grew with the cube of their number.
+queue() {
+  printf '%s\n' "$@" | awk '{
+    for (i = 0; i < 3000; i++) { id++; printf "session s%d { id = %d; %s }\n", id, id, $0 }
+  }' > script
+  timeout 90 "$PROGRAM" run db script --quiet > out || { echo "too slow, or failed: $*"; exit 1; }
+  grep -qF " 0 deadlocks: $((3 * $#)),000 committed" out
+}
+
+reader='read n = k'
+writer='read n = k exclusive'  # This locks as a write does, and needs no sync.
+queue "$reader" "$writer" "$reader"
