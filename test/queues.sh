@@ -17,3 +17,7 @@ queue() {
 reader='read n = k'
 writer='read n = k exclusive'  # This locks as a write does, and needs no sync.
 queue "$reader" "$writer" "$reader"
+
+# These all hold another lock as they wait, so none of their searches could be left out.
+own='read n = own[id] exclusive'
+queue "$own; $reader" "$own; if id % 2 { $reader } else { $writer }" "$own; x = 0; $reader"
