@@ -25,11 +25,19 @@ pub spec fn next_in(circle: [TransactionId], at: Int) -> TransactionId {
 }
 
 // Returns a shortest circle that begins with `start`. Each waits for the next, and the last for the
-// first.
+// first. `waits_like(a, b)` may say that b has no blockers but a and those of a, which saves
+// listing them again for each member of a long queue.
 pub fn find_circle(
   start: TransactionId,
   blockers_of: fn(TransactionId) -> List<TransactionId>,
+  waits_like: fn(TransactionId, TransactionId) -> Bool,
 ) -> List<TransactionId>? {
+  proved require every a: TransactionId, b: TransactionId {
+    if waits_like(a, b) {
+      every id in blockers_of(b) { id == a or blockers_of(a).has(id) }
+    }
+  }
+
   claim if result is some(circle) {
     circle.first() == start
       and every at in 0..circle.size { blockers_of(circle[at]).has(next_in(circle, at)) }
@@ -59,9 +67,12 @@ pub fn find_circle(
       every id in blockers_of(reached_from.key_at(at)) { reached_from.has(id) }
     }
 
-    blockers = blockers_of(waiter)
-    if blockers.has(start) { return path_to(waiter, reached_from) }
-    reach(edit reached_from, blockers, waiter)
+    is_repeat = visited >= 2 and waits_like(reached_from.key_at(visited - 2), waiter)
+    if not is_repeat {
+      blockers = blockers_of(waiter)
+      if blockers.has(start) { return path_to(waiter, reached_from) }
+      reach(edit reached_from, blockers, waiter)
+    }
 
     if visited == reached_from.size {
       // No chain of waits leads out of the transactions that were reached.

@@ -1,8 +1,10 @@
 // Returns the waiters of the circle through 0, in a graph of (waiter, blocker) pairs.
 fn circle(edges: [(Int, Int)]) -> List<Int>? {
-  found = try find_circle(TransactionId(0), id => {
-    edges.filter(edge => edge.0 == Int(id)).map(edge => TransactionId(edge.1))
-  })
+  found = try find_circle(
+    TransactionId(0),
+    id => edges.filter(edge => edge.0 == Int(id)).map(edge => TransactionId(edge.1)),
+    (_, _) => false,
+  )
 
   found.map(id => Int(id))
 }

@@ -350,7 +350,12 @@ fn Engine.circles_through(self, waiter: TransactionId) -> List<List<TransactionI
   loop {
     invariant if circles.is_empty() { victims.is_empty() }
 
-    found = deadlock.find_circle(waiter, id => if victims.has(id) { [] } else { @blockers_of(id) })
+    found = deadlock.find_circle(
+      waiter,
+      id => if victims.has(id) { [] } else { @blockers_of(id) },
+      (a, b) => not victims.has(a) and @are_rival_writers(a, b),
+    )
+
     circle = found else return circles
     (_, members) = @assess_circle(circle)
     victim = deadlock.choose_victim(members) else panic("the youngest holds a contested lock")
@@ -381,6 +386,18 @@ fn Engine.blockers_of(self, waiter: TransactionId) -> List<TransactionId> {
       @locks.conflicting_holders(key, request) + @locks.waiters_ahead(key, request)
     }
   }
+}
+
+// Whether both want one key exclusively, and so wait for the same holders.
+fn Engine.are_rival_writers(self, a: TransactionId, b: TransactionId) -> Bool {
+  claim if result {
+    every id in @blockers_of(b) { id == a or @blockers_of(a).has(id) }
+  }
+
+  @running.get(a) is some(first)
+    and @running.get(b) is some(second)
+    and first.state is :wants(_, :exclusive)
+    and first.state == second.state
 }
 
 // Says why one transaction waits for one of its blockers.
