@@ -216,6 +216,10 @@ pub fn Transaction.read_key(self, key: Key, committed: Values) -> Int {
 // A value of none deletes the key.
 pub fn Transaction.write_key(edit self, key: Key, value: Int?) {
   require @has_lock(key, :exclusive)
+  claim every other: Key {
+    hold_in(@holds, other)
+      == if other == key { :written(value) } else { hold_in(old @holds, other) }
+  }
 
   set_hold(edit @holds, edit @savepoints, key, :written(value))
 }
@@ -228,6 +232,11 @@ pub fn Transaction.count_step(edit self) {
 }
 
 pub fn Transaction.changes(self) -> List<Change> {
+  // The harm to rule out is a commit that leaves out a write, or saves one that was rewound.
+  claim every change: Change {
+    result.has(change) == (hold_in(@holds, change.key) == :written(change.value))
+  }
+
   @holds.filter_map((key, hold) => if hold is :written(value) {
     Change { key, value }
   } else {
