@@ -197,6 +197,21 @@ test "a damaged log is refused" with scenarios {
   })
 }
 
+test "a damaged last commit is refused, but a log that's cut short looks like a crash"
+    with scenarios {
+  with_tool(() => {
+    text = "session a \{ write a = 1; commit; write second = 2; commit; write third = 3 }"
+    _ = run_command("run db -", input: text)
+    log = scenarios.read_file_bytes(log_files[0]) else panic("a new log is in the first file")
+
+    write_file(log_files[0], log.replace("third", "THIRD"))
+    expect run_command("show db") == refused(3, "db: the database is damaged")
+
+    write_file(log_files[0], log.cut_bytes("second").0)
+    expect run_command("show db") == printed("a = 1")
+  })
+}
+
 fn log_size() -> Int {
   log_files.sum(path => scenarios.read_file_bytes(path)?.size else 0)
 }
