@@ -1,13 +1,24 @@
 # Notes
 
 ## Open questions about the spec
-- **Is a deadlock one circle, or every circle that a wait closes?** Here it's one circle. They are
-  broken one at a time, shortest first, and the oldest is spared in the circle that's being broken.
-  So a victim may have been the oldest of a second circle, which its rewind happens to break too.
+- **Is a deadlock one circle, or every circle that a wait closes?** Here it's one circle, and the
+  oldest is spared in the circle that's being broken. So a victim may have been the oldest of a
+  second circle, which its rewind breaks too. Where circles share more than the waiter, one victim's
+  rewind can still prove needless after the next one's. The alternative is to search for the cheapest
+  set of victims, and spare only the oldest of them all.
 - **When does a victim resume?** The spec doesn't say, and if it resumed at once, two transactions
-  could rewind each other for ever. Here it resumes when the oldest of its circle has ended.
+  could rewind each other for ever. Here it resumes when the oldest of its circle has ended. The
+  locks that it keeps meanwhile cause more deadlocks, so in a crowd restarts can do better.
 - **What would full restarts have cost?** They lead to other deadlocks, so there are two answers.
   `run` counts what restarting the same victims would have lost. `compare` really runs both ways.
+  In a crowd they're far apart: 96,017 steps saved against 39,748, for the one in test/large.sh with
+  the default options. `run` could report the second, by running each script twice.
+- **Should a reader pass the queue to avoid a deadlock?** Here it never passes an older writer, so a
+  circle through a queue costs somebody work. Letting it pass would cost none, but delay the writer.
+- **May a `for` loop's body change its variable?** Here it may, and the loop goes on from that value.
+  So `for i in 1 to 3 { for i in 1 to 2 {} }` never ends. It could be refused as a mistake.
+- **How many sessions should it handle?** There's no limit, but n that all read one key and then write
+  it have about n²/2 deadlocks, and 1,000 take some 15 s. Waking victims one at a time might avoid that.
 
 ## Rules that must always hold
 1. A victim rewinds to its latest savepoint that frees the contested lock.
@@ -26,13 +37,17 @@
 - A transaction's age is set when it begins, and a rewind doesn't change it. Sessions that join
   together are older in the order of the script.
 - Of two members that would lose the same number of steps, the younger is the victim.
+- If a wait closes circles that have only the waiter in common, and it's the victim of any of them,
+  then nobody else is rewound.
 - Locks go to the oldest waiter first. A reader doesn't pass an older writer that's waiting, so a
   circle can pass through a queue. A member that holds no contested lock is never the victim.
 - A victim keeps the locks that it had at its savepoint. If one of them closes another circle, it can
-  be rewound further. That counts as another deadlock, but as only one restart in the steps saved.
+  be rewound further. That counts as another deadlock, but as only one restart in the steps saved,
+  to which any steps since it resumed are added.
 - `abort` and `commit` leave the variables as they are. What an aborted transaction printed is shown.
 - Overflow or division by zero discards the open transaction and ends its session. The others go on.
 - `/` rounds toward 0, and `%` has the sign of its left side.
+- A minus sign isn't part of a number, so the lowest value is written `-9223372036854775807 - 1`.
 - A variable has to be set somewhere above its first use, and is 0 until that line has run. A `for`
   loop works out its last value once.
 - A script with a mistake runs nothing. Blocks nest 500 deep at most, and parentheses about 280.
@@ -42,5 +57,7 @@
   beside it, and may then see a commit that hasn't been reported yet. They start again if the log is
   compacted as they read, and exit with 3 if that happens 100 times in a row.
 - If a commit can't be saved, the run stops there, and says whether that commit may have been kept.
-- Damage to the last commit in the log looks like a crash during it, so that commit is dropped.
-  Damage to an earlier commit makes every command refuse the database.
+- A log that has lost its end looks like a crash, so the commits that were there are dropped, however
+  many. Damage before its end, or to a compacted part, makes every command refuse the database.
+- A copy of a database needs both of the log's files. If either is missing, `show` and `compare` say
+  that there's no database. `run` replaces the idle one, and refuses to go on without the other.
