@@ -98,6 +98,72 @@ test "a bad script or option runs nothing, and makes no database" with scenarios
   })
 }
 
+test "a loop whose body sets its variable is a mistake, and nothing runs" with scenarios {
+  with_tool(() => {
+    write_file(
+      "job",
+      `
+        session a {
+          for i in 1 to 3 {
+            write branch[i] = 1
+            for i in 1 to 5 { write account[i] = 1 }
+          }
+        }
+        `,
+    )
+    expect run_command("run db job")
+      == refused(2, "job:4:9: `i` is the variable of the loop on line 2")
+
+    never_run = `
+      session fine { print 1 }
+      session a {
+        for i in 1 to 3 {
+          for j in 1 to 2 {
+            while 0 { read i = k[j] }
+          }
+        }
+      }
+      `
+    expect run_command("run db -", input: never_run)
+      == refused(2, "-:5:22: `i` is the variable of the loop on line 3")
+
+    skipping = `
+      session a {
+        for n in 1 to 9 {
+          if n > 0 { print n } else { n = n + 3 }
+        }
+      }
+      `
+    expect run_command("{each("run", "compare")} db -", input: skipping)
+      == refused(2, "-:3:33: `n` is the variable of the loop on line 2")
+    expect run_command("show db") == CommandResult {}
+  })
+}
+
+test "a loop's variable can be set around it, be in its bounds and serve a later loop"
+    with scenarios {
+  text = `
+    session a {
+      i = 2; n = 3
+      for i in i to n { n = 9; print i }
+      i = i + 10
+      print i
+      for i in 1 to 1 { for j in i to 2 { print i, j } }
+    }
+    `
+  with_tool(() => {
+    expect run_command("run db -", input: text) == printed(`
+      a: 2
+      a: 3
+      a: 13
+      a: 1 1
+      a: 1 2
+      a committed 0 writes after 18 steps
+      18 steps, 0 deadlocks: 1 committed, 0 aborted, 0 failed
+      `)
+  })
+}
+
 test "compare runs both ways from the saved data, and saves nothing" with scenarios {
   with_tool(() => {
     _ = run_command("run db setup")
