@@ -27,7 +27,27 @@ pub data Counter { slot: Size, last_slot: Size }
 
 pub type Piece = text(Text) | value(Expression)
 
+// The slot of the script's variable that an action sets.
+spec fn variable_set_by(action: Action) -> Size? {
+  match action {
+    :assign(slot, _) | :load(slot, _, _) => slot
+    :enter_loop(counter, _, _, _) | :repeat_loop(counter, _) => counter.slot
+    :store(_, _) | :delete(_) | :print(_) | :branch(_, _) | :jump(_) | :commit | :abort => none
+  }
+}
+
+// Whether nothing in the body of any `for` loop sets that loop's variable.
+spec fn keeps_loop_variables(code: [Instruction]) -> Bool {
+  every end in 0..code.size {
+    if code[end].action is :repeat_loop(counter, body) {
+      every at in body..end { variable_set_by(code[at].action) != counter.slot }
+    }
+  }
+}
+
 pub fn parse(text: Str) -> List<Program> {
+  claim if succeeds { every program in result { keeps_loop_variables(program.code) } }
+
   var input = syntax.new_scanner(text), programs = List<Program>(), names = Set<Text>()
   lines = scan.LineIndex.new(text)
   while input.skip_to_token() is not none {
