@@ -15,8 +15,6 @@
   the default options. `run` could report the second, by running each script twice.
 - **Should a reader pass the queue to avoid a deadlock?** Here it never passes an older writer, so a
   circle through a queue costs somebody work. Letting it pass would cost none, but delay the writer.
-- **May a `for` loop's body change its variable?** Here it may, and the loop goes on from that value.
-  So `for i in 1 to 3 { for i in 1 to 2 {} }` never ends. It could be refused as a mistake.
 - **How many sessions should it handle?** There's no limit, but n that all read one key and then write
   it have about n²/2 deadlocks, and 1,000 take some 15 s. Waking victims one at a time might avoid that.
 
@@ -32,6 +30,8 @@
    than the limit, and only a rewind drops one while there's room.
 8. With a limit of n, a rewind overshoots the contested lock by at most 2/n of the most steps that
    the transaction has had.
+9. A `for` loop that runs to its end has run its body once for each value from its first to its last,
+   in order, not counting work that was rewound.
 
 ## Other rules
 - A transaction's age is set when it begins, and a rewind doesn't change it. Sessions that join
@@ -50,6 +50,7 @@
 - A minus sign isn't part of a number, so the lowest value is written `-9223372036854775807 - 1`.
 - A variable has to be set somewhere above its first use, and is 0 until that line has run. A `for`
   loop works out its last value once.
+- A body that sets its loop's variable is reported at the name that's set, with the line of the `for`.
 - A script with a mistake runs nothing. Blocks nest 500 deep at most, and parentheses about 280.
 - The end of a session isn't counted as a commit if it has neither locked nor printed anything since
   its last one.

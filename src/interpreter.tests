@@ -27,11 +27,6 @@ test "loops" {
     == "3, 0, 1"
 }
 
-test "a `for` loop goes on from the value that its body leaves in its variable" {
-  expect printed("for i in 1 to 9 \{ print i; i = i + 3 }") == "1, 5, 9"
-  expect printed("for i in 1 to 3 \{ for i in 1 to 5 \{} print i }") == "5"
-}
-
 test "only the first branch that holds is taken" {
   branches = `if i < 2 { print "low" } else if i < 3 { print "middle" } else { print "high" }`
   expect printed("for i in 1 to 3 \{ {branches} }") == "low, middle, high"

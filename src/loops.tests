@@ -19,7 +19,7 @@ type Draft {
 
 fn draw(seed: Int) -> Draft {
   var draft = Draft { rng: random.new(seed), may_reuse: seed % 2 == 0 }
-  for number in 0..1 + draft.rng.below(4) {
+  for number in 0..1 + draft.rng.below(8) {
     draft.lines.push("session s{number} \{ a = 0; b = 1; c = 2; d = 3")
     for _ in 0..3 { draft.add_statement(0) }
     draft.lines.push("}")

@@ -46,7 +46,9 @@ spec fn keeps_loop_variables(code: [Instruction]) -> Bool {
 }
 
 pub fn parse(text: Str) -> List<Program> {
-  claim if succeeds { every program in result { keeps_loop_variables(program.code) } }
+  claim if succeeds {
+    every program in result { keeps_loop_variables(program.code) }
+  }
 
   var input = syntax.new_scanner(text), programs = List<Program>(), names = Set<Text>()
   lines = scan.LineIndex.new(text)
@@ -69,10 +71,44 @@ pub fn parse(text: Str) -> List<Program> {
   programs
 }
 
-type Compiler { lines: read scan.LineIndex, code: List<Instruction> = [], slots: Slots = Map() }
+type Compiler {
+  lines: read scan.LineIndex,
+  code: List<Instruction> = [],
+  slots: Slots = Map(),
+  open_loops: Map<Size, Int> = Map(),  // the line of each one's `for`, by its variable's slot
+}
+
+// Whether an action leaves the variables of the open loops alone.
+spec fn Compiler.allows(self, action: Action) -> Bool {
+  if variable_set_by(action) is some(slot) { not @open_loops.has(slot) }
+}
+
+// Whether only whole statements have been added, and none sets the variable of a loop around it.
+spec fn Compiler.has_extended(self, before: Compiler) -> Bool {
+  @open_loops == before.open_loops
+    and before.code.size <= @code.size
+    and (every at in 0..before.code.size { @code[at] == before.code[at] })
+    and every end in before.code.size..@code.size {
+      before.allows(@code[end].action)
+        and if @code[end].action is :repeat_loop(counter, body) {
+          body >= before.code.size
+            and every at in body..end { variable_set_by(@code[at].action) != counter.slot }
+        }
+    }
+}
+
+// A variable that a statement sets, and where its name is in the script.
+type Target { name: Text, offset: Size }
+
+fn parse_target(edit input: Scanner, wanted: Str) -> Target {
+  _ = input.skip_to_token()
+  offset = input.offset()
+  Target { name: parse_name(edit input, wanted), offset }
+}
 
 fn Compiler.block(edit self, edit input: Scanner) {
   max_depth 500  // This keeps the stack from overflowing.
+  claim if succeeds { @has_extended(old self) }
 
   input.expect_token("\{")
   while not input.eat_token("}") {
@@ -108,16 +144,16 @@ fn Compiler.simple_statement(edit self, edit input: Scanner) -> Action {
   }
 
   if eat_keyword(edit input, "read") {
-    name = parse_name(edit input, "a variable")
+    target = parse_target(edit input, "a variable")
     input.expect_token("=")
     key = syntax.parse_key(edit input, @slots)
-    return :load(@slot(name), key, eat_keyword(edit input, "exclusive"))
+    return :load(@slot_to_set(input, target), key, eat_keyword(edit input, "exclusive"))
   }
 
-  name = parse_name(edit input, "a statement")
+  target = parse_target(edit input, "a statement")
   input.expect_token("=")
   value = @expression(edit input)  // This comes first, so that a new variable can't be used in it.
-  :assign(@slot(name), value)
+  :assign(@slot_to_set(input, target), value)
 }
 
 fn Compiler.piece(self, edit input: Scanner) -> Piece {
@@ -129,8 +165,12 @@ fn Compiler.piece(self, edit input: Scanner) -> Piece {
 
 // Compiles what follows an `if`, with all of its `else` parts.
 fn Compiler.if_statement(edit self, edit input: Scanner) {
+  claim if succeeds { @has_extended(old self) }
+
   var exits = List<Size>()
   loop {
+    invariant @has_extended(old self) and every exit in exits { exit >= old @code.size }
+
     line = @next_line(edit input)
     condition = @expression(edit input)
     branch = @reserve(line)
@@ -145,10 +185,16 @@ fn Compiler.if_statement(edit self, edit input: Scanner) {
     }
   }
 
-  for exit in exits { @code[exit].action = :jump(@code.size) }
+  for exit in exits {
+    invariant @has_extended(old self)
+
+    @code[exit].action = :jump(@code.size)
+  }
 }
 
 fn Compiler.while_loop(edit self, edit input: Scanner, line: Int) {
+  claim if succeeds { @has_extended(old self) }
+
   condition = @expression(edit input)
   top = @reserve(line)
   @block(edit input)
@@ -157,15 +203,19 @@ fn Compiler.while_loop(edit self, edit input: Scanner, line: Int) {
 }
 
 fn Compiler.for_loop(edit self, edit input: Scanner, line: Int) {
-  name = parse_name(edit input, "a variable")
+  claim if succeeds { @has_extended(old self) }
+
+  target = parse_target(edit input, "a variable")
   expect_keyword(edit input, "in")
   first = @expression(edit input)
   expect_keyword(edit input, "to")
   last = @expression(edit input)
 
   top = @reserve(line)
-  counter = Counter { slot: @slot(name), last_slot: @slot("end of loop {top}") }
+  counter = Counter { slot: @slot_to_set(input, target), last_slot: @slot("end of loop {top}") }
+  @open_loops[counter.slot] = line
   @block(edit input)
+  @open_loops.swap_remove(counter.slot)
   @emit(line, :repeat_loop(counter, top + 1))
   @code[top].action = :enter_loop(counter, first, last, @code.size)
 }
@@ -180,6 +230,16 @@ fn Compiler.next_line(self, edit input: Scanner) -> Int {
 }
 
 fn Compiler.slot(edit self, name: Str) -> Size { @slots.get_or_insert(name, @slots.size) }
+
+// A loop counts in its variable, so a body that set it would skip rounds, or repeat them for ever.
+fn Compiler.slot_to_set(edit self, input: Scanner, target: Target) -> Size {
+  slot = @slot(target.name)
+  if @open_loops.get(slot) is some(line) {
+    fail input.error_at(target.offset, "`{target.name}` is the variable of the loop on line {line}")
+  }
+
+  slot
+}
 
 fn Compiler.emit(edit self, line: Int, take action: Action) {
   @code.push(Instruction { line, action })

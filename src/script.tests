@@ -41,6 +41,26 @@ test "a mistake is reported where it is" {
   expect mistake("session a \{" + "if 1 \{".repeat(100_000)).ends_with("this is nested too deeply")
 }
 
+test "a loop's body can't set its variable" {
+  for (body, column) in [
+    ("print i; i = i + 3", 41),
+    ("for i in 1 to 5 \{} print i", 36),
+    ("for i in 1 to 2 \{}", 36),
+    ("read i = k[i]", 37),
+  ] {
+    expect mistake("session a \{ for i in 1 to 3 \{  {body} } }")
+      == "1:{column}: `i` is the variable of the loop on line 1"
+  }
+
+  expect mistake("session a \{\nfor\ni in 1 to 3 \{ read  # a comment\n i = k } }")
+    == "4:2: `i` is the variable of the loop on line 2"
+}
+
+test "a loop's variable can name a key, and a missing comma doesn't set it" {
+  expect mistake("session a \{ for i in 1 to 3 \{ write i = i; read x = i; delete i } }") == "none"
+  expect mistake("session a \{ for i in 1 to 3 \{ print 1 i } }") == "1:41: expected `=`"
+}
+
 test "a damaged script is refused, or has only targets inside its code" (at: u16, byte: Ascii?) {
   var text = copy every_statement.bytes
   index = Int(at) % text.size
