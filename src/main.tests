@@ -278,6 +278,26 @@ test "a damaged last commit is refused, but a log that's cut short looks like a 
   })
 }
 
+test "a database with one file missing is incomplete, and a run can still use it" with scenarios {
+  with_tool(() => {
+    _ = run_command("run db -", input: "session a \{ write k = 1 }")
+    scenarios.remove_file("db/commits.1")
+    expect run_command("show db")
+      == refused(3, "db: the database is incomplete: commits.1 is missing")
+    expect run_command("run db -").exit_code == 0
+    expect run_command("show db") == printed("k = 1")
+
+    write_file("first/commits.0", "x\n")
+    expect run_command("show first")
+      == refused(3, "first: the database is incomplete: commits.1 is missing")
+    write_file("second/commits.1", "x\n")
+    expect run_command("compare second -", input: "session a \{}")
+      == refused(3, "second: the database is incomplete: commits.0 is missing")
+    write_file("other/other.txt", "x\n")
+    expect run_command("show other") == refused(3, "other: there's no database there")
+  })
+}
+
 fn log_size() -> Int {
   log_files.sum(path => scenarios.read_file_bytes(path)?.size else 0)
 }
