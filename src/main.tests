@@ -1,6 +1,7 @@
 // These tests run the real main on a simulated machine.
 import server/scenarios {
-  CommandResult, check_all_or_nothing, check_concurrent, power_loss, run_command, write_file,
+  CommandResult, check_all_or_nothing, check_concurrent, main_host, power_loss, run_command,
+  write_file,
 }
 
 const setup: [u8] = embed "../examples/setup.txt"
@@ -295,6 +296,82 @@ test "a database with one file missing is incomplete, and a run can still use it
       == refused(3, "second: the database is incomplete: commits.0 is missing")
     write_file("other/other.txt", "x\n")
     expect run_command("show other") == refused(3, "other: there's no database there")
+  })
+}
+
+const readers: List<Text> = ["show new", "compare new setup"]
+
+// Returns what a reader has to say of the folder `new`, or none if it has both of the log's files.
+fn absence(has_first: Bool, has_second: Bool) -> CommandResult? {
+  match (has_first, has_second) {
+    (false, false) => refused(3, "new: there's no database there")
+    (true, false) => refused(3, "new: the database is incomplete: commits.1 is missing")
+    (false, true) => refused(3, "new: the database is incomplete: commits.0 is missing")
+    (true, true) => none
+  }
+}
+
+type Contents = absent | empty | junk | log_in_use | idle_log | folder | unreadable
+
+fn put_log_file(path: Str, contents: Contents) {
+  main_host().edit_disk(disk => match contents {
+    :absent => {}
+    :empty => disk.files[path] = []
+    :junk => disk.files[path] = ['x']
+    :log_in_use => disk.files[path] = disk.files[log_files[0]]
+    :idle_log => disk.files[path] = disk.files[log_files[1]]
+    :folder => disk.files["{path}/inner"] = []
+    :unreadable => {
+      disk.files[path] = []
+      disk.denied.push(path)
+    }
+  })
+}
+
+test "whatever the log's files hold, a reader says which are missing, and changes nothing"
+    with scenarios {
+  with_tool(() => {
+    _ = run_command("run db -", input: "session a \{ write k = 1 }")
+    (first, second) = (each(Contents.all), each(Contents.all))
+    write_file("new/other", "")
+    put_log_file("new/commits.0", first)
+    put_log_file("new/commits.1", second)
+
+    before = main_host().edit_disk(disk => (disk.files, disk.changes_tried))
+    for reader in readers {
+      result = run_command(reader)
+      match absence(first is not :absent, second is not :absent) {
+        some(expected) => expect result == expected
+        none =>
+          expect not result.stderr.contains("no database") and not result.stderr.contains("missing")
+      }
+    }
+
+    expect main_host().edit_disk(disk => (disk.files, disk.changes_tried)) == before
+  })
+}
+
+test "wherever the first run is cut off, a reader says which files it left" with scenarios {
+  with_tool(() => {
+    _ = simulate(() => run_command("run new -"))
+    has = [0, 1].map(number => scenarios.read_file_bytes("new/commits.{number}") is not none)
+    expect run_command("show new") == (absence(has[0], has[1]) else CommandResult {})
+  })
+}
+
+test "a failing disk doesn't make a reader say that there's no database" with scenarios {
+  with_tool(() => {
+    scenarios.remove_file(each(log_files))
+    result = simulate(() => run_command("show db"))
+    expect result.exit_code != 0 and not result.stderr.contains("no database")
+  })
+}
+
+test "a reader doesn't call a database incomplete because it was created as it looked"
+    with scenarios {
+  with_tool(() => {
+    write_file("add", "session a \{ write k = 1 }")
+    check_concurrent("show new", "run new add", reads: ["show new"])
   })
 }
 
