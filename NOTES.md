@@ -32,6 +32,7 @@
    the transaction has had.
 9. A `for` loop that runs to its end has run its body once for each value from its first to its last,
    in order, not counting work that was rewound.
+10. `show` and `compare` never say that there's no database in a folder that has either of its files.
 
 ## Other rules
 - A transaction's age is set when it begins, and a rewind doesn't change it. Sessions that join
@@ -60,5 +61,7 @@
 - If a commit can't be saved, the run stops there, and says whether that commit may have been kept.
 - A log that has lost its end looks like a crash, so the commits that were there are dropped, however
   many. Damage before its end, or to a compacted part, makes every command refuse the database.
-- A copy of a database needs both of the log's files. If either is missing, `show` and `compare` say
-  that there's no database. `run` replaces the idle one, and refuses to go on without the other.
+- In a folder with just one of the log's two files, whatever it holds, `show` and `compare` exit with
+  3, change nothing and name the missing one. They may also meet that while a first `run` is creating
+  the files, or after it was cut off. A link that leads to nothing counts as a missing file.
+- `run` replaces the log's idle file if it's missing, and refuses to go on without the other.

@@ -4,6 +4,7 @@ import error
 import io
 import system
 import ./engine { Ending, Engine, Settings }
+import ./keys { Values }
 import ./report
 import ./script { Program }
 import ./store { Store }
@@ -59,6 +60,18 @@ fn database_stop(database: cli.File, failure: error.Error) -> Stop {
   Stop { exit_code: database_failed, message: "{database.text()}: {reason}" }
 }
 
+fn load(database: cli.File) -> Values {
+  store.load(database.path()) catch e {
+    fail match e {
+      store.Incomplete(folder) => Stop {
+        exit_code: database_failed,
+        message: "{database.text()}: the database is incomplete: {folder.missing_file} is missing",
+      }
+      error.Error(failure) => database_stop(database, failure)
+    }
+  }
+}
+
 fn run(database: cli.File, programs: [Program], settings: Settings, is_quiet: Bool) -> u8 {
   var saved = store.open(database.path()) catch e { fail database_stop(database, e) }
   var sessions = Engine.new(programs, settings)
@@ -93,7 +106,7 @@ fn conclude(edit saved: Store, ending: Ending, is_quiet: Bool) {
 }
 
 fn compare(database: cli.File, programs: [Program], settings: Settings) -> u8 {
-  values = store.load(database.path()) catch e { fail database_stop(database, e) }
+  values = load(database)
   rewinding = engine.rehearse(programs, settings, copy values)
   restarting = engine.rehearse(programs, Settings { ..settings, savepoint_limit: 0 }, values)
   print_lines(report.comparison_lines(rewinding, restarting))
@@ -101,7 +114,7 @@ fn compare(database: cli.File, programs: [Program], settings: Settings) -> u8 {
 }
 
 fn show(database: cli.File) -> u8 {
-  values = store.load(database.path()) catch e { fail database_stop(database, e) }
+  values = load(database)
   for (key, value) in values.into_list().sorted_by(entry => entry.0) {
     Console.print("{key} = {value}")
   }

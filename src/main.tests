@@ -362,8 +362,10 @@ test "wherever the first run is cut off, a reader says which files it left" with
 test "a failing disk doesn't make a reader say that there's no database" with scenarios {
   with_tool(() => {
     scenarios.remove_file(each(log_files))
-    result = simulate(() => run_command("show db"))
-    expect result.exit_code != 0 and not result.stderr.contains("no database")
+    failing_call = each(0..30)
+    main_host().edit_disk(disk => { disk.failing_calls = [failing_call] })
+    result = run_command("show db")
+    expect result.exit_code == 3 and not result.stderr.contains("no database")
   })
 }
 

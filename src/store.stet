@@ -1,10 +1,12 @@
 // The committed data. It's held in memory, and kept in a folder as a write-ahead log.
 import backoff
 import bytes { Bytes }
+import io
 import server/wal
 import ./keys { Change, Values }
 
 const log_name = "commits"
+const log_files: List<Text> = ["{log_name}.0", "{log_name}.1"]
 const keys_per_checkpoint_record = 4096
 const max_load_attempts = 100
 
@@ -17,6 +19,9 @@ claim every record: Record { bytes.try_decode<Record>(bytes.encode(record)) == r
 
 pub unique type Store { pub readonly values: Values, log: wal.BlockingLog }
 
+// A folder has just one of the log's two files.
+pub data Incomplete { missing_file: Text }
+
 // Opens a database for writing, and creates it if it's missing. Only one process can have it open.
 pub fn open(folder: Path) -> Store {
   var values = Values()
@@ -25,18 +30,41 @@ pub fn open(folder: Path) -> Store {
 }
 
 // Returns what a database holds, without changing or locking it. It starts again if a run compacts
-// the log meanwhile, and only fails with :busy if that keeps happening.
+// the log meanwhile, and only fails with :busy if that keeps happening. It only fails with :missing
+// if the folder has neither of the log's files.
 pub fn load(folder: Path) -> Values {
   var retries = backoff.Backoff.new(max_load_attempts, first_delay: 1ms, max_delay: 100ms)
   loop {
     var values = Values()
     wal.read(folder, log_name, record => replay(edit values, record)) catch e {
-      if e.cause is :busy and retries.wait() { continue }
-      fail e
+      refuse_if_incomplete(folder)
+
+      // A run may have created the log since it was found missing.
+      is_new = e.cause is :missing and log_files.any(name => may_have(folder, name))
+      failure = if is_new { io.error(folder, :busy).error() } else { e }
+      if failure.cause is :busy and retries.wait() { continue }
+      fail failure
     }
 
     return values
   }
+}
+
+// The missing file is looked for last, so that a run that creates both between the two looks
+// doesn't seem to have left one out.
+fn refuse_if_incomplete(folder: Path) {
+  for at, name in log_files {
+    other = log_files[1 - at]
+    if may_have(folder, other) and not may_have(folder, name) {
+      fail Incomplete { missing_file: name }
+    }
+  }
+}
+
+// A file that can't be looked at may still be there.
+fn may_have(folder: Path, name: Str) -> Bool {
+  stat = io.stat("{folder}/{name}") catch _ { return true }
+  stat is not none
 }
 
 // Returns once the changes are on disk.
