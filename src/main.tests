@@ -40,7 +40,7 @@ test "the example reports each rewind, and the steps saved" with scenarios {
       fees: took 1000
       fees committed 501 writes after 2,004 steps
       4,085 steps, 3 deadlocks: 2 committed, 0 aborted, 0 failed
-      rewinds lost 280 steps where full restarts would have lost 1,778: 1,498 steps saved
+      rewinds lost 280 steps where restarting the same victims would have lost 1,778: 1,498 steps saved
       `)
 
     accounts = List.filled_by(1000, index => {
@@ -49,6 +49,28 @@ test "the example reports each rewind, and the steps saved" with scenarios {
     })
 
     expect run_command("show db") == printed("{accounts.join("")}income = 1000")
+  })
+}
+
+test "a run says that its estimate is for restarting the same victims" with scenarios {
+  text = `
+    session elder { write a = 1; for i in 1 to 5 {} write b = 1 }
+    session younger {
+      for i in 1 to 2 {}
+      write b = 2
+      write a = 2
+    }
+    `
+  with_tool(() => {
+    expect run_command("run db -", input: text) == printed(`
+      deadlock: elder waits for younger on b, younger waits for elder on a
+        elder is the oldest
+        younger rewinds to line 4, and loses 1 of 4 steps
+      elder committed 2 writes after 8 steps
+      younger committed 2 writes after 5 steps
+      14 steps, 1 deadlock: 2 committed, 0 aborted, 0 failed
+      rewinds lost 1 step where restarting the same victims would have lost 4: 3 steps saved
+      `)
   })
 }
 
