@@ -3,6 +3,7 @@ import server/scenarios {
   CommandResult, check_all_or_nothing, check_concurrent, main_host, power_loss, run_command,
   write_file,
 }
+import ./model
 
 const setup: [u8] = embed "../examples/setup.txt"
 const interest: [u8] = embed "../examples/interest.txt"
@@ -202,6 +203,34 @@ test "compare runs both ways from the saved data, and saves nothing" with scenar
     text =
       "session a \{ read n = account[1]; write k = n; commit; read n = k; for i in 1 to n \{} }"
     expect run_command("compare db -", input: text).stdout.starts_with("with rewinds:  505 steps")
+  })
+}
+
+// Returns the number that follows these words in a report's last line.
+fn figure_after(report: Str, words: Str) -> Int? {
+  rest = try (try report.lines().last()).cut_text(words).1
+  (try rest.words().first()).replace(",", "").trim_suffix(":").to_int()
+}
+
+test "only compare gives a cost of full restarts, and it's what they really lose" with scenarios {
+  with_tool(() => {
+    var misestimated = 0
+    for seed in 0..40 {
+      write_file("drawn", model.generate(seed).text)
+      for folder in ["rewound", "restarted"] { _ = run_command("run {folder}{seed} -") }
+      compared = run_command("compare rewound{seed} drawn").stdout
+      rewound = run_command("run rewound{seed} drawn -q").stdout
+      restarted = run_command("run restarted{seed} drawn -q --savepoints 0").stdout
+
+      measured = figure_after(restarted, "rewinds lost") else continue
+      expect figure_after(compared, "full restarts lost") == measured
+      expect not rewound.contains("full restarts")
+      estimate = figure_after(rewound, "restarting the same victims would have lost")
+      expect estimate is not none
+      misestimated += Int(estimate != measured)
+    }
+
+    expect misestimated > 3
   })
 }
 
