@@ -9,10 +9,6 @@
 - **When does a victim resume?** The spec doesn't say, and if it resumed at once, two transactions
   could rewind each other for ever. Here it resumes when the oldest of its circle has ended. The
   locks that it keeps meanwhile cause more deadlocks, so in a crowd restarts can do better.
-- **What would full restarts have cost?** They lead to other deadlocks, so there are two answers.
-  `run` counts what restarting the same victims would have lost. `compare` really runs both ways.
-  In a crowd they're far apart: 96,017 steps saved against 39,748, for the one in test/large.sh with
-  the default options. `run` could report the second, by running each script twice.
 - **Should a reader pass the queue to avoid a deadlock?** Here it never passes an older writer, so a
   circle through a queue costs somebody work. Letting it pass would cost none, but delay the writer.
 - **How many sessions should it handle?** There's no limit, but n that all read one key and then write

@@ -55,8 +55,8 @@ pub fn summary_lines(totals: Totals) -> List<Text> {
   if totals.deadlocks > 0 {
     (lost, by_restarts) = (totals.steps_lost, totals.steps_lost_by_restarts)
     lines.push(
-      "rewinds lost {steps(lost)} where full restarts would have lost {by_restarts.with_commas()}: "
-        + "{steps(by_restarts - lost)} saved"
+      "rewinds lost {steps(lost)} where restarting the same victims would have lost "
+        + "{by_restarts.with_commas()}: {steps(by_restarts - lost)} saved"
     )
   }
 
