@@ -1,18 +1,7 @@
 # Notes
 
 ## Open questions about the spec
-- **Is a deadlock one circle, or every circle that a wait closes?** Here it's one circle, and the
-  oldest is spared in the circle that's being broken. So a victim may have been the oldest of a
-  second circle, which its rewind breaks too. Where circles share more than the waiter, one victim's
-  rewind can still prove needless after the next one's. The alternative is to search for the cheapest
-  set of victims, and spare only the oldest of them all.
-- **When does a victim resume?** The spec doesn't say, and if it resumed at once, two transactions
-  could rewind each other for ever. Here it resumes when the oldest of its circle has ended. The
-  locks that it keeps meanwhile cause more deadlocks, so in a crowd restarts can do better.
-- **Should a reader pass the queue to avoid a deadlock?** Here it never passes an older writer, so a
-  circle through a queue costs somebody work. Letting it pass would cost none, but delay the writer.
-- **How many sessions should it handle?** There's no limit, but n that all read one key and then write
-  it have about n²/2 deadlocks, and 1,000 take some 15 s. Waking victims one at a time might avoid that.
+None.
 
 ## Rules that must always hold
 1. A victim rewinds to its latest savepoint that frees the contested lock.
@@ -31,13 +20,19 @@
 10. `show` and `compare` never say that there's no database in a folder that has either of its files.
 
 ## Other rules
+- A deadlock is one circle, and the oldest is spared in the circle that's being broken. So a victim
+  may have been the oldest of a second circle, which its rewind breaks too.
+- A victim resumes when the oldest of its circle has ended. The locks that it keeps meanwhile cause
+  more deadlocks, so in a crowd restarts can do better.
+- There's no limit on the number of sessions.
 - A transaction's age is set when it begins, and a rewind doesn't change it. Sessions that join
   together are older in the order of the script.
 - Of two members that would lose the same number of steps, the younger is the victim.
 - If a wait closes circles that have only the waiter in common, and it's the victim of any of them,
-  then nobody else is rewound.
-- Locks go to the oldest waiter first. A reader doesn't pass an older writer that's waiting, so a
-  circle can pass through a queue. A member that holds no contested lock is never the victim.
+  then nobody else is rewound. Where circles share more than the waiter, a rewind may prove needless.
+- Locks go to the oldest waiter first. A reader never passes an older writer that's waiting, even to
+  avoid a deadlock, so a circle can pass through a queue. A member that holds no contested lock is
+  never the victim.
 - A victim keeps the locks that it had at its savepoint. If one of them closes another circle, it can
   be rewound further. That counts as another deadlock, but as only one restart in the steps saved,
   to which any steps since it resumed are added.
