@@ -55,4 +55,5 @@ None.
 - In a folder with just one of the log's two files, whatever it holds, `show` and `compare` exit with
   3, change nothing and name the missing one. They may also meet that while a first `run` is creating
   the files, or after it was cut off. A link that leads to nothing counts as a missing file.
-- `run` replaces the log's idle file if it's missing, and refuses to go on without the other.
+- `run` replaces the log's idle file if it's missing, and refuses to go on without the other. It
+  then leaves an empty file in that one's place, so `show` and `compare` call the database damaged.
