@@ -5,19 +5,23 @@ None.
 
 ## Rules that must always hold
 1. A victim rewinds to its latest savepoint that frees the contested lock.
-2. Its variables, writes and lock modes return exactly to what they were there.
+2. Its variables, writes and lock modes return exactly to what they were there, gaps included.
 3. The oldest transaction in a deadlock is never the victim. Of the others, the cheapest is.
 4. Nobody sees or overwrites unfinished work: the data and the printed lines are those of running
    the transactions one after another, in the order that they ended.
 5. No session waits, or is rewound, for ever.
 6. A commit that was reported survives a crash or a power cut, and no commit is ever half saved.
-7. Unless the limit is 0, each new or stronger lock gets a savepoint. A transaction never keeps more
-   than the limit, and only a rewind drops one while there's room.
+7. Unless the limit is 0, each step that gains new or stronger locks gets one savepoint, before the
+   first of them. A transaction never keeps more than the limit, and only a rewind drops one while
+   there's room.
 8. With a limit of n, a rewind overshoots the contested lock by at most 2/n of the most steps that
    the transaction has had.
-9. A `for` loop that runs to its end has run its body once for each value from its first to its last,
-   in order, not counting work that was rewound.
+9. A counting `for` loop that runs to its end has run its body once for each value from its first to
+   its last, in order, not counting work that was rewound.
 10. `show` and `compare` never say that there's no database in a folder that has either of its files.
+11. A loop over keys visits exactly those that it would if the transactions had run one after
+    another, in the order that they ended.
+12. Nobody else can create, change or delete a key in the stretch that such a loop holds.
 
 ## Other rules
 - A deadlock is one circle, and the oldest is spared in the circle that's being broken. So a victim
@@ -42,10 +46,14 @@ None.
 - A minus sign isn't part of a number, so the lowest value is written `-9223372036854775807 - 1`.
 - A variable has to be set somewhere above its first use, and is 0 until that line has run. A `for`
   loop works out its last value once.
+- A loop over keys works out its lower bound, its upper bound and then its given indexes, so a fault
+  in an index ends the session even if the bounds leave nothing to visit.
+- A test of such a loop takes turns as a `read` does: one for the locks that it lacks, however many,
+  and one for the step. After a wait, it takes another for any locks beyond.
 - A body that sets its loop's variable is reported at the name that's set, with the line of the `for`.
 - A script with a mistake runs nothing. Blocks nest 500 deep at most, and parentheses about 280.
 - The end of a session isn't counted as a commit if it has neither locked nor printed anything since
-  its last one.
+  its last one. A loop over keys that found none has still locked its stretch.
 - One `run` at a time can use a database, and a second exits with 3. `show` and `compare` can read
   beside it, and may then see a commit that hasn't been reported yet. They start again if the log is
   compacted as they read, and exit with 3 if that happens 100 times in a row.
