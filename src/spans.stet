@@ -18,6 +18,9 @@ pub spec fn place_of(key: Key) -> Place? {
 
 pub fn place(key: Key) -> Place? {
   claim result == place_of(key)
+  claim every other: Key {
+    if result is not none and place_of(other) == result { other == key }
+  }
 
   index = try key.indexes.last()
   Place { family: Key { name: key.name, indexes: key.indexes[..key.indexes.size - 1] }, index }
