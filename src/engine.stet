@@ -64,7 +64,7 @@ pub type Engine {
   not_joined: List<Size>,  // The next session to join is last.
   running: Transactions = Map(),
   ready: Deque<TransactionId> = Deque(),
-  locks: LockTable = LockTable.new(),
+  locks: LockTable = LockTable.new(Map()),
   transactions_begun: Int = 0,
 }
   // The lock table agrees with each transaction until it ends, and has just their requests.

@@ -1,5 +1,9 @@
-// Locks on keys. A transaction keeps its locks until it ends or is rewound.
+// Locks on keys, and on spans of them. A transaction keeps its locks until it ends or is rewound.
+import ./key_index { KeyIndex, Shapes }
 import ./keys { Key }
+import ./spans { Span, SpanMap }
+
+part span_locks
 
 // Transactions are numbered as they begin, so a lower id is an older one. A rewind keeps the id.
 pub type TransactionId = distinct Int
@@ -9,6 +13,14 @@ pub table Mode | strength: Int {
   unlocked     | 0
   shared       | 1
   exclusive    | 2
+}
+
+pub fn stronger(a: Mode, b: Mode) -> Mode {
+  if a.strength >= b.strength { a } else { b }
+}
+
+pub spec fn weaker(a: Mode, b: Mode) -> Mode {
+  if a.strength <= b.strength { a } else { b }
 }
 
 // Whether two transactions can have these modes on one key at the same time.
@@ -38,18 +50,48 @@ type Lock { mode: Mode = :shared, holders: Set<TransactionId> = Set(), waiters: 
   claim @mode is :shared or (@mode is :exclusive and @holders.size <= 1)
   claim is_oldest_first(@waiters)
 
-// Only `grant` gives out locks, so call it after each of the other changes.
-pub type LockTable { locks: Map<Key, Lock> = Map() }
+// Only `grant` gives out locks on single keys, so call it after each request, withdrawal or
+// weakening. Nobody queues for a span: `sweep` takes what's free of it, and says where to queue.
+pub type LockTable {
+  locks: Map<Key, Lock> = Map(),
+  spans: SpanMap<SpanLock> = SpanMap.new(),
+  // The keys of `locks` in order, and those of them that a writer has asked for.
+  asked: KeyIndex,
+  asked_exclusively: KeyIndex,
+}
+  // No span conflicts with another transaction's lock on one of its keys.
+  claim every key: Key, a: TransactionId, b: TransactionId {
+    a == b or are_compatible(key_mode_in(@locks, key, a), mode_of(@spans.value_of(key), b))
+  }
+  claim every key, lock in @locks {
+    @asked.may_have(key) and if lock.has_writer() { @asked_exclusively.may_have(key) }
+  }
 
-pub fn LockTable.new() -> LockTable {
+// Only keys of these shapes can be swept.
+pub fn LockTable.new(shapes: Shapes) -> LockTable {
   claim every key: Key, owner: TransactionId { result.mode(key, owner) is :unlocked }
   claim every key: Key, request: Request { not result.is_queued(key, request) }
 
-  LockTable {}
+  LockTable { asked: KeyIndex.new(shapes), asked_exclusively: KeyIndex.new(shapes) }
 }
 
+// A transaction may have locked a key by itself, as part of a span, or both.
 pub fn LockTable.mode(self, key: Key, owner: TransactionId) -> Mode {
-  if @locks.get(key) is some(lock) and lock.holders.has(owner) { lock.mode } else { :unlocked }
+  claim result == stronger(@key_mode(key, owner), @span_mode(key, owner))
+
+  stronger(key_mode_in(@locks, key, owner), mode_of(@spans.get(key), owner))
+}
+
+pub spec fn LockTable.key_mode(self, key: Key, owner: TransactionId) -> Mode {
+  key_mode_in(@locks, key, owner)
+}
+
+pub spec fn LockTable.span_mode(self, key: Key, owner: TransactionId) -> Mode {
+  mode_of(@spans.value_of(key), owner)
+}
+
+fn key_mode_in(locks: Map<Key, Lock>, key: Key, owner: TransactionId) -> Mode {
+  if locks.get(key) is some(lock) and lock.holders.has(owner) { lock.mode } else { :unlocked }
 }
 
 pub spec fn LockTable.is_queued(self, key: Key, request: Request) -> Bool {
@@ -57,8 +99,14 @@ pub spec fn LockTable.is_queued(self, key: Key, request: Request) -> Bool {
 }
 
 pub spec fn has_same_modes(a: LockTable, b: LockTable) -> Bool {
-  every key: Key, owner: TransactionId { a.mode(key, owner) == b.mode(key, owner) }
+  has_same_key_modes(a, b) and has_same_spans(a, b)
 }
+
+pub spec fn has_same_key_modes(a: LockTable, b: LockTable) -> Bool {
+  every key: Key, owner: TransactionId { a.key_mode(key, owner) == b.key_mode(key, owner) }
+}
+
+pub spec fn has_same_spans(a: LockTable, b: LockTable) -> Bool { identical(a.spans, b.spans) }
 
 pub spec fn has_same_queues(a: LockTable, b: LockTable) -> Bool {
   every key: Key, request: Request { a.is_queued(key, request) == b.is_queued(key, request) }
@@ -87,6 +135,8 @@ pub fn LockTable.request(edit self, key: Key, request: Request) {
       == ((old self).is_queued(any_key, other) or (any_key == key and other == request))
   }
 
+  @asked.add(key)
+  if request.mode is :exclusive { @asked_exclusively.add(key) }
   edit waiters = @locks.get_or_insert(key, Lock {}).waiters
   waiters.insert(waiters.partition_point(other => other.owner < request.owner), request)
 }
@@ -102,21 +152,16 @@ pub fn LockTable.withdraw(edit self, key: Key, owner: TransactionId) {
   @locks[key].waiters.retain(waiter => waiter.owner != owner)
 }
 
-// Lowers an owner's lock to this mode. It does nothing if the lock is no stronger than that.
+// Lowers an owner's lock on a single key to this mode, unless it's no stronger than that.
 pub fn LockTable.weaken(edit self, key: Key, owner: TransactionId, mode: Mode) {
-  claim has_same_queues(self, old self)
+  claim has_same_queues(self, old self) and has_same_spans(self, old self)
   claim every any_key: Key, holder: TransactionId {
-    @mode(any_key, holder)
-      == if any_key == key
-          and holder == owner
-          and mode.strength < (old self).mode(key, owner).strength {
-            mode
-          } else {
-            (old self).mode(any_key, holder)
-          }
+    had = (old self).key_mode(any_key, holder)
+    @key_mode(any_key, holder)
+      == if any_key == key and holder == owner { weaker(had, mode) } else { had }
   }
 
-  if @mode(key, owner).strength <= mode.strength { return }
+  if key_mode_in(@locks, key, owner).strength <= mode.strength { return }
   edit lock = @locks[key]
   if mode is :unlocked { lock.holders.swap_remove(owner) } else { lock.mode = mode }
 }
@@ -126,12 +171,13 @@ pub fn LockTable.grant(edit self, key: Key) -> List<Request> {
   // Each of those was queued, and now has its lock.
   claim is_oldest_first(result)
   claim every request in result {
-    (old self).is_queued(key, request) and @mode(key, request.owner) == request.mode
+    (old self).is_queued(key, request) and @key_mode(key, request.owner) == request.mode
   }
 
   // No other lock changes, and every other request stays queued.
+  claim has_same_spans(self, old self)
   claim every any_key: Key, owner: TransactionId {
-    @mode(any_key, owner) == (old self).mode(any_key, owner)
+    @key_mode(any_key, owner) == (old self).key_mode(any_key, owner)
       or (any_key == key and any request in result { request.owner == owner })
   }
 
@@ -141,8 +187,13 @@ pub fn LockTable.grant(edit self, key: Key) -> List<Request> {
   }
 
   edit lock = @locks.get(key) else return []
-  granted = lock.grant()
-  if lock.holders.is_empty() { @locks.swap_remove(key) }
+  granted = lock.grant(@spans.get(key))
+  if lock.holders.is_empty() and lock.waiters.is_empty() {
+    @locks.swap_remove(key)
+    @asked.remove(key)
+    @asked_exclusively.remove(key)
+  }
+
   granted
 }
 
@@ -154,8 +205,9 @@ pub fn LockTable.conflicting_holders(self, key: Key, request: Request) -> List<T
   }
 
   lock = @locks[key]
-  if are_compatible(lock.mode, request.mode) { return [] }
-  lock.holders.filter_map(holder => if holder != request.owner { holder } else { none })
+  sweepers = conflicting_sweepers(@spans.get(key), request)
+  if are_compatible(lock.mode, request.mode) { return sweepers }
+  lock.holders.filter_map(holder => if holder != request.owner { holder } else { none }) + sweepers
 }
 
 // Returns the waiters that this request may not pass. A reader stays behind older writers, or else
@@ -180,11 +232,16 @@ spec fn mode_among(holders: Set<TransactionId>, mode: Mode, owner: TransactionId
   if holders.has(owner) { mode } else { :unlocked }
 }
 
-fn Lock.grant(edit self) -> List<Request> {
+spec fn Lock.has_writer(self) -> Bool {
+  @mode is :exclusive or any request in @waiters { request.mode is :exclusive }
+}
+
+// `swept` says who has the key as part of a span.
+fn Lock.grant(edit self, swept: SpanLock?) -> List<Request> {
   spec queue = old @waiters
   claim is_oldest_first(result)
   claim every request in result {
-    queue.has(request) and @mode_of(request.owner) == request.mode
+    queue.has(request) and @mode_of(request.owner) == request.mode and admits(swept, request)
   }
 
   claim every owner: TransactionId {
@@ -195,7 +252,8 @@ fn Lock.grant(edit self) -> List<Request> {
     @waiters.has(request) == (queue.has(request) and not result.has(request))
   }
 
-  claim if @holders.is_empty() { @waiters.is_empty() }
+  claim if @holders.is_empty() and swept is none { @waiters.is_empty() }
+  claim if @has_writer() { (old self).has_writer() }
 
   var granted = List<Request>(), is_writer_waiting = false
   for at, request in replace(edit @waiters, []) {
@@ -207,9 +265,12 @@ fn Lock.grant(edit self) -> List<Request> {
       @waiters.has(other) == (queue[..at].has(other) and not granted.has(other))
     }
 
-    invariant if @holders.is_empty() { @waiters.is_empty() and not is_writer_waiting }
+    invariant if @holders.is_empty() and swept is none {
+      @waiters.is_empty() and not is_writer_waiting
+    }
 
-    if @has_room_for(request) and (request.mode is :exclusive or not is_writer_waiting) {
+    has_room = @has_room_for(request) and admits(swept, request)
+    if has_room and (request.mode is :exclusive or not is_writer_waiting) {
       @holders.add(request.owner)
       @mode = request.mode
       granted.push(request)

@@ -1,4 +1,7 @@
+import random
+
 const key = Key { name: "k" }
+const shapes: Shapes = Map.of_pairs([("k", Set.of([1]))])
 
 type Owner = Int where 1 <= it <= 4
 type Move = ask(Owner, is_exclusive: Bool) | withdraw(Owner) | weaken(Owner, Mode)
@@ -16,7 +19,7 @@ fn LockTable.lower(edit self, owner: Int, mode: Mode) -> List<Int> {
 }
 
 test "readers share, and a writer waits for the last of them" {
-  var locks = LockTable.new()
+  var locks = LockTable.new(shapes)
   expect locks.ask(1, :shared) == [1] and locks.ask(2, :shared) == [2]
   expect locks.ask(3, :exclusive) == []
   expect locks.lower(1, :unlocked) == [] and locks.lower(2, :unlocked) == [3]
@@ -24,14 +27,14 @@ test "readers share, and a writer waits for the last of them" {
 }
 
 test "the oldest waiter goes first" {
-  var locks = LockTable.new()
+  var locks = LockTable.new(shapes)
   expect locks.ask(4, :exclusive) == [4]
   expect locks.ask(3, :exclusive) == [] and locks.ask(2, :exclusive) == []
   expect locks.lower(4, :unlocked) == [2]
 }
 
 test "a reader passes a younger writer, but not an older one" {
-  var locks = LockTable.new()
+  var locks = LockTable.new(shapes)
   expect locks.ask(4, :shared) == [4] and locks.ask(2, :exclusive) == []
   expect locks.ask(1, :shared) == [1] and locks.ask(3, :shared) == []
   locks.withdraw(key, TransactionId(2))
@@ -39,7 +42,7 @@ test "a reader passes a younger writer, but not an older one" {
 }
 
 test "the only reader can upgrade, and its downgrade lets readers in" {
-  var locks = LockTable.new()
+  var locks = LockTable.new(shapes)
   expect locks.ask(3, :shared) == [3] and locks.ask(2, :exclusive) == []
   expect locks.ask(3, :exclusive) == [3] and locks.ask(1, :shared) == []
   expect locks.lower(3, :shared) == [1]
@@ -47,7 +50,7 @@ test "the only reader can upgrade, and its downgrade lets readers in" {
 }
 
 test "a writer is alone, and every waiter waits for somebody" (moves: List<Move>) {
-  var locks = LockTable.new(), waiting = Map<TransactionId, Mode>()
+  var locks = LockTable.new(shapes), waiting = Map<TransactionId, Mode>()
   for move in moves {
     match move {
       :ask(number, is_exclusive) => {
@@ -74,4 +77,74 @@ test "a writer is alone, and every waiter waits for somebody" (moves: List<Move>
       expect (locks.conflicting_holders(key, request) + locks.waiters_ahead(key, request)).size > 0
     }
   }
+}
+
+const row = Span { family: key, first: 0, last: 7 }
+
+// Asks for each key of a span in turn, and returns the index at which that's left waiting.
+fn LockTable.read_each(edit self, span: Span, request: Request) -> Int? {
+  for index in span.first..=span.last {
+    if @mode(span.key(index), request.owner).strength >= request.mode.strength { continue }
+    @request(span.key(index), request)
+    if @grant(span.key(index)).is_empty() { return index }
+  }
+
+  none
+}
+
+test "a sweep locks, waits and lets others in just as a read of each index does" {
+  var waits = 0, grants = 0
+  for seed in 0..300 {
+    var rng = random.new(seed), swept = LockTable.new(shapes), plain = LockTable.new(Map())
+    var waiting = Map<TransactionId, Int>()
+    for _ in 0..40 {
+      owner = TransactionId(rng.below(4))
+      request = Request { owner, mode: if rng.chance(0.3) { :exclusive } else { :shared } }
+      first = rng.below(8)
+      span = Span { ..row, first, last: first + rng.below(8 - first) }
+      var freed = List<Key>()
+      if waiting.has(owner) and rng.chance(0.7) { continue }
+      if waiting.swap_remove(owner) is some(index) {
+        swept.withdraw(row.key(index), owner)
+        plain.withdraw(row.key(index), owner)
+        freed.push(row.key(index))
+      } else if rng.chance(0.3) {
+        mode: Mode = if rng.chance(0.3) { :shared } else { :unlocked }
+        var modes = SpanMap.new<Mode>()
+        modes.update(span, _ => mode)
+        swept.weaken_spans(owner, modes)
+        for index in span.first..=span.last {
+          swept.weaken(row.key(index), owner, mode)
+          plain.weaken(row.key(index), owner, mode)
+        }
+
+        freed = swept.awaited_keys(span, :exclusive)
+      } else if rng.chance(0.5) {
+        single = Span { ..span, last: first }
+        stop = swept.read_each(single, request)
+        expect stop == plain.read_each(single, request)
+        if stop is some(index) { waiting[owner] = index }
+      } else {
+        stop = swept.sweep(span, request)
+        expect stop == plain.read_each(span, request)
+        if stop is some(index) {
+          swept.request(row.key(index), request)
+          waiting[owner] = index
+          waits += Int(index > first)
+        }
+      }
+
+      for index in row.first..=row.last {
+        item = row.key(index)
+        granted = plain.grant(item)
+        expect swept.grant(item) == granted and (granted.is_empty() or freed.has(item))
+        grants += granted.size
+        for id in 0..4 {
+          expect swept.mode(item, TransactionId(id)) == plain.mode(item, TransactionId(id))
+        }
+      }
+    }
+  }
+
+  expect waits > 50 and grants > 50
 }

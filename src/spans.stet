@@ -30,6 +30,10 @@ pub spec fn Span.has(self, key: Key) -> Bool {
   place_of(key) is some(at) and at.family == @family and @first <= at.index <= @last
 }
 
+pub spec fn Span.has_at(self, key: Key, index: Int) -> Bool {
+  place_of(key) is some(at) and at.family == @family and at.index == index
+}
+
 // Whether a key is in the span and below an index. An index of none is past the end.
 pub spec fn Span.has_below(self, key: Key, stop: Int?) -> Bool {
   @has(key) and if stop is some(index) and place_of(key) is some(at) { at.index < index }
@@ -48,9 +52,7 @@ pub fn Span.whole(family: Key) -> Span {
 }
 
 pub fn Span.key(self, index: Int) -> Key {
-  claim every key: Key {
-    (key == result) == (place_of(key) == Place { family: @family, index })
-  }
+  claim every key: Key { (key == result) == @has_at(key, index) }
 
   Key { name: @family.name, indexes: @family.indexes + [index] }
 }

@@ -1,0 +1,178 @@
+// The locks that a loop takes on every index that it passes, whether or not a key is there.
+part of locks
+
+// Readers are oldest first, so that neighbors with the same readers are stored as one.
+type SpanLock = shared(readers: List<TransactionId>) | exclusive(writer: TransactionId)
+
+// Whether a `read` of this key would have to wait: it lacks the lock, and somebody else has one
+// that conflicts, or it's a reader behind an older writer.
+pub spec fn LockTable.would_wait(self, key: Key, request: Request) -> Bool {
+  @key_mode(key, request.owner).strength < request.mode.strength
+    and @span_mode(key, request.owner).strength < request.mode.strength
+    and any other: TransactionId { @holds_up(key, request, other) }
+}
+
+spec fn LockTable.holds_up(self, key: Key, request: Request, other: TransactionId) -> Bool {
+  held = stronger(@key_mode(key, other), @span_mode(key, other))
+  (other != request.owner and not are_compatible(held, request.mode))
+    or (request.mode is :shared
+      and other < request.owner
+      and @is_queued(key, Request { owner: other, mode: :exclusive }))
+}
+
+// Locks a span in ascending order. If it reaches an index where a `read` would wait, it returns
+// that, and has locked just those below it.
+pub fn LockTable.sweep(edit self, span: Span, request: Request) -> Int? {
+  claim (old self).is_first_wait(span, request, result)
+  claim has_same_queues(self, old self) and has_same_key_modes(self, old self)
+  claim every key: Key, owner: TransactionId {
+    had = (old self).span_mode(key, owner)
+    is_passed = owner == request.owner and span.has_below(key, result)
+    @span_mode(key, owner) == if is_passed { stronger(had, request.mode) } else { had }
+  }
+
+  stop = @first_wait(span, request)
+  if span.below(stop) is some(passed) { @spans.update(passed, lock => strengthened(lock, request)) }
+  stop
+}
+
+// Lowers an owner's spans to these modes, where they're stronger.
+pub fn LockTable.weaken_spans(edit self, owner: TransactionId, modes: SpanMap<Mode>) {
+  claim has_same_queues(self, old self) and has_same_key_modes(self, old self)
+  claim every key: Key, holder: TransactionId {
+    had = (old self).span_mode(key, holder)
+    @span_mode(key, holder)
+      == if holder == owner and modes.value_of(key) is some(mode) { weaker(had, mode) } else { had }
+  }
+
+  @spans.merge(modes, (lock, mode) => weakened(lock, owner, mode))
+}
+
+// Takes these spans away from their owner.
+pub fn LockTable.release_spans(edit self, owner: TransactionId, held: SpanMap<Mode>) {
+  claim has_same_queues(self, old self) and has_same_key_modes(self, old self)
+  claim every key: Key, holder: TransactionId {
+    is_released = holder == owner and held.value_of(key) is not none
+    @span_mode(key, holder)
+      == if is_released { :unlocked } else { (old self).span_mode(key, holder) }
+  }
+
+  @spans.merge(held, (lock, _) => weakened(lock, owner, :unlocked))
+}
+
+// Returns, in ascending order, the keys whose queues a lock on this span may have held up.
+pub fn LockTable.awaited_keys(self, span: Span, mode: Mode) -> List<Key> {
+  @rival_keys(mode).keys_in(span).filter(key => not @locks[key].waiters.is_empty())
+}
+
+// The keys that may have a lock or a request that conflicts with this mode.
+fn LockTable.rival_keys(self, mode: Mode) -> read KeyIndex {
+  if mode is :exclusive { @asked } else { @asked_exclusively }
+}
+
+pub spec fn LockTable.is_first_wait(self, span: Span, request: Request, stop: Int?) -> Bool {
+  (every key: Key {
+    if span.has_below(key, stop) { not @would_wait(key, request) }
+  })
+    and if stop is some(index) {
+      span.first <= index <= span.last and every key: Key {
+        if span.has_at(key, index) { @would_wait(key, request) }
+      }
+    }
+}
+
+fn LockTable.first_wait(self, span: Span, request: Request) -> Int? {
+  claim @is_first_wait(span, request, result)
+
+  runs = @spans.runs(span)
+  for at, run in runs {
+    invariant every key: Key {
+      if span.has_before(key, runs, at) { not @would_wait(key, request) }
+    }
+
+    // This keeps a transaction from looking at its own locks again each time that it sweeps them.
+    if mode_of(run.value, request.owner).strength >= request.mode.strength { continue }
+    if not admits(run.value, request) { return run.first }
+    stop =
+      @rival_keys(request.mode).find(span.part(run), index => @is_barred(span.key(index), request))
+    if stop is not none { return stop }
+  }
+
+  none
+}
+
+// Whether the lock on this single key, or its queue, would make a request wait.
+fn LockTable.is_barred(self, key: Key, request: Request) -> Bool {
+  lock = @locks.get(key) else return false
+  if lock.holders.has(request.owner) and lock.mode.strength >= request.mode.strength {
+    return false
+  }
+
+  not lock.has_room_for(request)
+    or (request.mode is :shared
+      and lock.waiters.any(other => other.owner < request.owner and other.mode is :exclusive))
+}
+
+fn mode_of(lock: SpanLock?, owner: TransactionId) -> Mode {
+  match lock {
+    some(:shared(readers)) if readers.has(owner) => :shared
+    some(:exclusive(writer)) if writer == owner => :exclusive
+    else => :unlocked
+  }
+}
+
+fn admits(lock: SpanLock?, request: Request) -> Bool {
+  claim result == every other: TransactionId {
+    other == request.owner or are_compatible(mode_of(lock, other), request.mode)
+  }
+
+  match lock {
+    none => true
+    some(:shared(readers)) =>
+      request.mode is :shared or readers.all(reader => reader == request.owner)
+    some(:exclusive(writer)) => writer == request.owner
+  }
+}
+
+fn conflicting_sweepers(lock: SpanLock?, request: Request) -> List<TransactionId> {
+  claim every other: TransactionId {
+    result.has(other)
+      == (other != request.owner and not are_compatible(mode_of(lock, other), request.mode))
+  }
+
+  match lock {
+    some(:shared(readers)) if request.mode is :exclusive =>
+      readers.filter(reader => reader != request.owner)
+    some(:exclusive(writer)) if writer != request.owner => [writer]
+    else => []
+  }
+}
+
+fn strengthened(lock: SpanLock?, request: Request) -> SpanLock? {
+  claim if admits(lock, request) {
+    every owner: TransactionId {
+      had = mode_of(lock, owner)
+      mode_of(result, owner)
+        == if owner == request.owner { stronger(had, request.mode) } else { had }
+    }
+  }
+
+  if mode_of(lock, request.owner).strength >= request.mode.strength { return lock }
+  if request.mode is :exclusive { return :exclusive(request.owner) }
+  var readers: List<TransactionId> = if lock is some(:shared(others)) { others } else { [] }
+  readers.insert(readers.partition_point(reader => reader < request.owner), request.owner)
+  :shared(readers)
+}
+
+fn weakened(lock: SpanLock?, owner: TransactionId, mode: Mode) -> SpanLock? {
+  claim every holder: TransactionId {
+    had = mode_of(lock, holder)
+    mode_of(result, holder) == if holder == owner { weaker(had, mode) } else { had }
+  }
+
+  if mode_of(lock, owner).strength <= mode.strength { return lock }
+  if mode is :shared { return :shared([owner]) }
+  some(:shared(readers)) = lock else return none
+  others = readers.filter(reader => reader != owner)
+  if others.is_empty() { none } else { :shared(others) }
+}
