@@ -3,11 +3,12 @@
 import random
 import ./deadlock { Member, Rewind, Wait, next_in }
 import ./expressions { Fault }
+import ./holds { hold_in }
 import ./interpreter
 import ./keys { Change, Key, Values }
 import ./locks { LockTable, Mode, Request, TransactionId, are_compatible, has_same_queues }
 import ./script { Program }
-import ./transaction { Savepoint, Transaction, hold_in, is_at, latest_freeing }
+import ./transaction { Savepoint, Transaction, is_at, latest_freeing }
 
 part engine_terms
 
@@ -102,7 +103,7 @@ pub proof fn unfinished_writes_are_private(
 ) {
   claim if other != writer
       and engine.running.get(writer) is some(current)
-      and hold_in(current.work.holds, key) is :written(_) {
+      and hold_in(current.work.holds, key).write is :written(_) {
     own_mode(engine.running, other, key) is :unlocked
   }
 
@@ -245,7 +246,7 @@ fn Engine.release(edit self, id: TransactionId) -> Running {
   claim every victim: TransactionId { not is_in_state(@running, victim, :gave_way(id)) }
 
   ended = @running.swap_remove(id) else panic("only a running transaction has turns")
-  for key, _ in ended.work.holds {
+  for key, _ in ended.work.holds.keys {
     invariant every held: Key { _rest.has(held) or @locks.mode(held, id) is :unlocked }
 
     @locks.weaken(key, id, :unlocked)
@@ -512,7 +513,7 @@ fn Engine.give_way(edit self, victim: TransactionId, savepoint: Size, oldest: Tr
   claim is_in_state(@running, victim, :gave_way(oldest))
   claim every id: TransactionId { id == victim or is_undisturbed(old @running, @running, id) }
 
-  var keys = @running[victim].work.rewind(savepoint)
+  var keys = @running[victim].work.rewind(savepoint).keys
   for at, key in keys {
     invariant every held: Key, owner: TransactionId {
       @locks.mode(held, owner)

@@ -376,8 +376,8 @@ fn audit(seed: Int, edit coverage: Coverage) {
     coverage.several_at_once += Int(victims.size > 1)
     for victim in victims {
       (now, then) = (engine.running[victim].work, copies[victim][copies[victim].size - 1])
-      expect (now.position, now.variables, now.steps, now.holds, now.printed)
-        == (then.position, then.variables, then.steps, then.holds, then.printed)
+      expect (now.position, now.variables, now.steps, now.holds.keys, now.printed)
+        == (then.position, then.variables, then.steps, then.holds.keys, then.printed)
       code = programs[engine.running[victim].session].code
       coverage.rewinds_into_while += Int(is_inside_while(code, now.position))
     }

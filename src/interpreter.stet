@@ -1,9 +1,10 @@
 // Runs a session's code one step at a time. A step is one statement, or one test of an `if` or a
 // loop.
+import ./holds { hold_in }
 import ./keys { Key, Values }
 import ./locks { Mode }
 import ./script { Instruction, Piece }
-import ./transaction { Transaction, are_same, hold_in }
+import ./transaction { Transaction, are_same }
 
 pub type Step =
   | ran
@@ -22,7 +23,8 @@ pub fn step(code: [Instruction], edit work: Transaction, committed: Values) -> S
 
   // Only the engine changes locks and savepoints.
   claim every key: Key {
-    hold_in(work.holds, key).mode() == hold_in(old work.holds, key).mode()
+    (had, has) = (hold_in(old work.holds, key), hold_in(work.holds, key))
+    has.key_mode == had.key_mode and has.span_mode == had.span_mode
   }
 
   claim are_same(work.savepoints, old work.savepoints)

@@ -31,25 +31,29 @@ fn gap_without(savepoints: [Savepoint], index: Size) -> Int {
   savepoints[index + 1].steps - savepoints[index - 1].steps
 }
 
-// For a key and a mode, the step at which a transaction last began to keep others from that lock.
-type LockSteps = SpecMap<(Key, Mode), Size>
+// The step of each lock that a transaction has taken, and what it held just before.
+spec data LockStep { before: Holds, step: Size }
 
-spec fn blocking_since(locked_at: LockSteps, key: Key, wanted: Mode) -> Int {
-  locked_at.get((key, wanted)) else 0
+type LockSteps = List<LockStep>
+
+// For a key and a mode, the step at which a transaction last began to keep others from that lock.
+spec fn blocking_since(locked_at: [LockStep], key: Key, wanted: Mode) -> Int {
+  opaque
+
+  last = locked_at.last() else return 0
+  if not blocks(last.before, key, wanted) { return last.step }
+  blocking_since(locked_at[..locked_at.size - 1], key, wanted)
 }
 
-// Notes the step of a new lock, for each mode that it's the first to block.
-spec fn with_lock(
-  locked_at: LockSteps,
-  holds: Map<Key, Hold>,
-  key: Key,
-  mode: Mode,
-  step: Size,
-) -> LockSteps {
-  var noted = locked_at
-  if not blocks(holds, key, :exclusive) { noted = noted.with_entry((key, :exclusive), step) }
-  if mode is :exclusive { noted = noted.with_entry((key, :shared), step) }
-  noted
+spec fn with_lock(locked_at: LockSteps, before: Holds, step: Size) -> LockSteps {
+  opaque
+
+  claim every key: Key, wanted: Mode {
+    blocking_since(result, key, wanted)
+      == if blocks(before, key, wanted) { blocking_since(locked_at, key, wanted) } else { step }
+  }
+
+  locked_at + [LockStep { before, step }]
 }
 
 // Whether a number of steps is at most 2/limit of a transaction's length.

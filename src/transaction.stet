@@ -1,21 +1,11 @@
 // The unfinished work of one transaction, and the savepoints that it can be rewound to. Nothing in
 // it reaches the store before it commits.
+import ./holds { Hold, Holds, KeyHold, Undo, hold_before, hold_in, lacks_lock }
 import ./keys { Change, Key, Values }
-import ./locks { Mode, are_compatible }
+import ./locks { Mode, are_compatible, stronger }
+import ./spans { Span, SpanMap }
 
 part spacing
-
-// What a transaction has of one key. A write is a kind of exclusive lock, so it can't outlive one.
-pub type Hold = locked(Mode) | written(value: Int?)
-
-pub fn Hold.mode(self) -> Mode {
-  claim self == :locked(result) or (self is :written(_) and result is :exclusive)
-
-  match self {
-    :locked(mode) => mode
-    :written(_) => :exclusive
-  }
-}
 
 pub type Savepoint {
   pub readonly position: Size,
@@ -24,28 +14,33 @@ pub type Savepoint {
   printed_count: Size,
   // What was held here, for each key that changed between this savepoint and the next. Copying
   // every hold would make a long transaction quadratic.
-  undo: Map<Key, Hold> = Map(),
+  undo: Undo = Undo {},
   // The whole copies that the undo records and the count stand for. They're only in the proofs.
-  pub readonly holds: ProofOnly<Map<Key, Hold>>,
+  pub readonly holds: ProofOnly<Holds>,
   pub readonly printed: ProofOnly<List<Text>>,
 }
   claim @printed_count == @printed.size
 
-pub spec fn hold_in(holds: Map<Key, Hold>, key: Key) -> Hold {
-  holds.get(key) else :locked(:unlocked)
-}
-
-// Whether a savepoint's undo records lead back to it from these holds.
-spec fn undoes(point: Savepoint, later: Map<Key, Hold>) -> Bool {
+// Whether a savepoint's undo records lead back to it from these holds, and only weaken their locks.
+spec fn undoes(point: Savepoint, later: Holds) -> Bool {
   every key: Key {
-    hold_in(point.holds, key) == (point.undo.get(key) else hold_in(later, key))
+    hold_in(point.holds, key) == hold_before(point.undo, key, hold_in(later, key))
+      and hold_in(point.holds, key).is_within(hold_in(later, key))
   }
 }
 
+spec fn protects_writes(holds: Holds) -> Bool {
+  every key: Key { hold_in(holds, key).is_protected() }
+}
+
+pub spec fn has_nothing(holds: Holds) -> Bool {
+  every key: Key { hold_in(holds, key) == Hold {} }
+}
+
 // Whether the undo records lead back from these holds through each savepoint, to holding nothing.
-spec fn leads_back(savepoints: [Savepoint], holds: Map<Key, Hold>) -> Bool {
+spec fn leads_back(savepoints: [Savepoint], holds: Holds) -> Bool {
   savepoints.size >= 1
-    and savepoints[0].holds.is_empty()
+    and has_nothing(savepoints[0].holds)
     and (every i in 1..savepoints.size { undoes(savepoints[i - 1], savepoints[i].holds) })
     and undoes(savepoints[savepoints.size - 1], holds)
 }
@@ -95,13 +90,13 @@ pub spec fn has_only_gained(before: Transaction, now: Transaction, key: Key, mod
   has_not_moved(before, now)
     and hold_in(before.holds, key).mode().strength < mode.strength
     and every other: Key {
-      hold_in(now.holds, other)
-        == if other == key { :locked(mode) } else { hold_in(before.holds, other) }
+      had = hold_in(before.holds, other)
+      hold_in(now.holds, other) == if other == key { Hold { ..had, key_mode: mode } } else { had }
     }
 }
 
 // Whether these holds keep another transaction from having a lock.
-pub spec fn blocks(holds: Map<Key, Hold>, key: Key, wanted: Mode) -> Bool {
+pub spec fn blocks(holds: Holds, key: Key, wanted: Mode) -> Bool {
   not are_compatible(hold_in(holds, key).mode(), wanted)
 }
 
@@ -117,16 +112,17 @@ pub type Transaction {
   pub position: Size,  // of the next instruction
   pub variables: List<Int>,
   pub readonly steps: Size = 0,
-  pub readonly holds: Map<Key, Hold> = Map(),
+  pub readonly holds: Holds = Holds {},
   pub readonly printed: List<Text> = [],     // These lines are shown when the transaction ends.
   pub readonly savepoints: List<Savepoint>,  // The first is the start, which is always kept.
   pub readonly savepoint_limit: Size,        // not counting the start
   // These two are only in the proofs. The first is the most steps that it has had, before any
   // rewind.
   pub readonly furthest: ProofOnly<Size> = proof_only(0),
-  locked_at: ProofOnly<LockSteps> = proof_only(LockSteps()),
+  locked_at: ProofOnly<LockSteps> = proof_only([]),
 }
   claim leads_back(@savepoints, @holds)
+  claim protects_writes(@holds) and every point in @savepoints { protects_writes(point.holds) }
   claim are_in_order(@savepoints)
   claim every point in @savepoints {
     point.steps <= @steps and point.printed.is_prefix_of(@printed)
@@ -152,28 +148,49 @@ pub type Transaction {
   claim every method { @furthest == max(old @furthest, @steps) }
   claim @savepoints.size <= @savepoint_limit + 1
   claim every method { @savepoint_limit == old @savepoint_limit }
-  claim every pub method except [acquire, rewind] { are_same(@savepoints, old @savepoints) }
+  claim every pub method except [acquire, acquire_span, rewind] {
+    are_same(@savepoints, old @savepoints)
+  }
 
 pub fn Transaction.new(position: Size, variables: [Int], savepoint_limit: Size) -> Transaction {
   claim result.savepoints.size == 1 and is_at(result, result.savepoints[0])
-  claim result.savepoint_limit == savepoint_limit and result.holds.is_empty()
+  claim result.savepoint_limit == savepoint_limit and has_nothing(result.holds)
 
   start = Savepoint {
     position,
     variables,
     steps: 0,
     printed_count: 0,
-    holds: proof_only(Map()),
+    holds: proof_only(Holds {}),
     printed: proof_only([]),
   }
 
   Transaction { position, variables, savepoints: [start], savepoint_limit }
 }
 
-pub fn Transaction.hold(self, key: Key) -> Hold { @holds.get(key) else :locked(:unlocked) }
+pub fn Transaction.hold(self, key: Key) -> Hold { @holds.get(key) }
 
 pub fn Transaction.has_lock(self, key: Key, mode: Mode) -> Bool {
   @hold(key).mode().strength >= mode.strength
+}
+
+// Whether the savepoints are as they should be after a new or stronger lock.
+pub spec fn has_saved(before: Transaction, savepoints: [Savepoint]) -> Bool {
+  (count, limit) = (before.savepoints.size, before.savepoint_limit)
+
+  // A savepoint is made and kept, unless the limit is 0 or there's already one at this step.
+  if limit == 0 or before.savepoints[count - 1].steps == before.steps {
+    return are_same(savepoints, before.savepoints)
+  }
+
+  // None is dropped while there's room, and only one when there isn't. The others are as they were.
+  savepoints.size == min(count, limit) + 1
+    and is_at(before, savepoints[savepoints.size - 1])
+    and (count > limit or are_same(savepoints[..count], before.savepoints))
+    and every i in 0..savepoints.size - 1 {
+      is_same(savepoints[i], before.savepoints[i])
+        or (i + 1 < count and is_same(savepoints[i], before.savepoints[i + 1]))
+    }
 }
 
 // Records a lock that the transaction has been granted. Just before a lock is the latest point that
@@ -181,47 +198,60 @@ pub fn Transaction.has_lock(self, key: Key, mode: Mode) -> Bool {
 pub fn Transaction.acquire(edit self, key: Key, mode: Mode) {
   require not @has_lock(key, mode)
   claim has_only_gained(old self, self, key, mode)
+  claim has_saved(old self, @savepoints)
 
-  // A savepoint is made and kept, unless the limit is 0 or there's already one at this step.
-  spec count = old @savepoints.size
-  spec is_due = old @savepoint_limit > 0 and (old @savepoints)[count - 1].steps != old @steps
-  claim if is_due {
-    is_at(old self, @savepoints[@savepoints.size - 1])
+  @save()
+  @locked_at = proof_only(with_lock(@locked_at, @holds, @steps))
+  @holds.set_key(key, KeyHold { mode }, edit @savepoints[@savepoints.size - 1].undo)
+}
+
+// Records a span in the same way. If each of its keys was already locked so strongly, it makes no
+// savepoint and returns false.
+pub fn Transaction.acquire_span(edit self, span: Span, mode: Mode) -> Bool {
+  claim result == lacks_lock(old @holds, span, mode)
+  claim has_not_moved(old self, self)
+  claim every key: Key {
+    had = hold_in(old @holds, key)
+    hold_in(@holds, key)
+      == if span.has(key) { Hold { ..had, span_mode: stronger(had.span_mode, mode) } } else { had }
+  }
+
+  claim if result {
+    has_saved(old self, @savepoints)
   } else {
     are_same(@savepoints, old @savepoints)
   }
 
-  // None is dropped while there's room, and only one when there isn't.
-  claim if is_due { @savepoints.size == min(count, @savepoint_limit) + 1 }
-  claim if count <= @savepoint_limit { are_same(@savepoints[..count], old @savepoints) }
+  is_gain = @holds.lacks_any(span, mode)
+  if is_gain { @save() }
+  @locked_at = proof_only(with_lock(@locked_at, @holds, @steps))
+  @holds.add_span(span, mode, edit @savepoints[@savepoints.size - 1].undo)
+  is_gain
+}
 
-  // Each savepoint is an earlier one, or records the state just before this lock.
-  claim every point in @savepoints {
-    is_at(old self, point) or any earlier in old @savepoints { is_same(point, earlier) }
-  }
-
-  if @savepoint_limit > 0 and @savepoints[@savepoints.size - 1].steps < @steps { @save() }
-  @locked_at = proof_only(with_lock(@locked_at, @holds, key, mode, @steps))
-  set_hold(edit @holds, edit @savepoints, key, :locked(mode))
+// Returns a key's value as this transaction would leave it.
+pub fn Transaction.value(self, key: Key, committed: Values) -> Int? {
+  if @holds.keys.get(key)?.write is some(:written(own)) { own } else { committed.get(key) }
 }
 
 // A key that doesn't exist reads as 0.
 pub fn Transaction.read_key(self, key: Key, committed: Values) -> Int {
   require @has_lock(key, :shared)
 
-  value = if @hold(key) is :written(own) { own } else { committed.get(key) }
-  value else 0
+  @value(key, committed) else 0
 }
 
 // A value of none deletes the key.
 pub fn Transaction.write_key(edit self, key: Key, value: Int?) {
   require @has_lock(key, :exclusive)
   claim every other: Key {
+    had = hold_in(old @holds, other)
     hold_in(@holds, other)
-      == if other == key { :written(value) } else { hold_in(old @holds, other) }
+      == if other == key { Hold { ..had, write: :written(value) } } else { had }
   }
 
-  set_hold(edit @holds, edit @savepoints, key, :written(value))
+  hold = KeyHold { mode: @holds.keys.get(key)?.mode else :unlocked, write: :written(value) }
+  @holds.set_key(key, hold, edit @savepoints[@savepoints.size - 1].undo)
 }
 
 pub fn Transaction.print(edit self, take line: Text) { @printed.push(line) }
@@ -234,10 +264,10 @@ pub fn Transaction.count_step(edit self) {
 pub fn Transaction.changes(self) -> List<Change> {
   // The harm to rule out is a commit that leaves out a write, or saves one that was rewound.
   claim every change: Change {
-    result.has(change) == (hold_in(@holds, change.key) == :written(change.value))
+    result.has(change) == (hold_in(@holds, change.key).write == :written(change.value))
   }
 
-  @holds.filter_map((key, hold) => if hold is :written(value) {
+  @holds.keys.filter_map((key, hold) => if hold.write is :written(value) {
     Change { key, value }
   } else {
     none
@@ -271,27 +301,33 @@ pub fn Transaction.latest_savepoint_freeing(self, key: Key, wanted: Mode) -> Siz
       blocks(@savepoints[later].holds, key, wanted)
     }
 
-    hold = @savepoints[index].undo.get(key) else hold
+    hold = @savepoints[index].undo.get(key, hold)
     if are_compatible(hold.mode(), wanted) { return index }
   }
 
   0
 }
 
-// Returns to a savepoint, and keeps it. The result has every key whose lock may now be weaker.
-pub fn Transaction.rewind(edit self, index: Size) -> List<Key> {
+// The keys whose holds a rewind may have changed, and the modes that its spans went back to.
+pub data Undone { keys: List<Key> = [], spans: SpanMap<Mode> = SpanMap.new() }
+
+pub spec fn Undone.explains(self, before: Holds, now: Holds) -> Bool {
+  every key: Key {
+    (had, has) = (hold_in(before, key), hold_in(now, key))
+    has.is_within(had)
+      and has.span_mode == (@spans.value_of(key) else had.span_mode)
+      and (@keys.has(key) or (has.key_mode == had.key_mode and has.write == had.write))
+  }
+}
+
+// Returns to a savepoint, and keeps it.
+pub fn Transaction.rewind(edit self, index: Size) -> Undone {
   require index < @savepoints.size
   claim is_at(self, (old @savepoints)[index])
   claim are_same(@savepoints, (old @savepoints)[..index + 1])
-  claim every key: Key {
-    result.has(key) or hold_in(@holds, key) == hold_in(old @holds, key)
-  }
+  claim result.explains(old @holds, @holds)
 
-  claim every key: Key {
-    hold_in(@holds, key).mode().strength <= hold_in(old @holds, key).mode().strength
-  }
-
-  var changed = List<Key>()
+  var undone = Undone {}
   for later in reverse index..@savepoints.size {
     invariant every key: Key {
       hold_in(@holds, key)
@@ -302,16 +338,20 @@ pub fn Transaction.rewind(edit self, index: Size) -> List<Key> {
         }
     }
 
-    restore(edit @holds, @savepoints[later].undo)
-    changed.append(@savepoints[later].undo.keys())
+    invariant undone.explains(old @holds, @holds)
+
+    undo = @savepoints[later].undo
+    @holds.restore(undo)
+    undone.keys.append(undo.keys.keys())
+    undone.spans.merge(undo.spans, (_, mode) => mode)
   }
 
   @savepoints.truncate(index + 1)
   edit target = @savepoints[index]
-  target.undo.clear()
+  target.undo = Undo {}
   (@position, @variables, @steps) = (target.position, target.variables, target.steps)
   @printed.truncate(target.printed_count)
-  changed
+  undone
 }
 
 // The harm to rule out is a victim that loses its work and still blocks the other transaction.
@@ -325,35 +365,12 @@ fn after_giving_up(take work: Transaction, key: Key, wanted: Mode) -> Transactio
   work
 }
 
-fn restore(edit holds: Map<Key, Hold>, undo: Map<Key, Hold>) {
-  claim every key: Key {
-    hold_in(holds, key) == (undo.get(key) else hold_in(old holds, key))
-  }
-
-  for key, hold in undo {
-    if hold == :locked(:unlocked) { holds.swap_remove(key) } else { holds[key] = hold }
-  }
-}
-
-fn set_hold(edit holds: Map<Key, Hold>, edit savepoints: List<Savepoint>, key: Key, hold: Hold) {
-  previous = holds.put(key, hold) else :locked(:unlocked)
-  _ = savepoints[savepoints.size - 1].undo.get_or_insert(key, previous)
-}
-
 fn Transaction.save(edit self) {
-  require @savepoint_limit > 0
-  proved require @savepoints[@savepoints.size - 1].steps < @steps
   claim has_not_moved(old self, self) and identical(@holds, old @holds)
-  claim is_at(old self, @savepoints[@savepoints.size - 1])
+  claim has_saved(old self, @savepoints)
+  claim @savepoint_limit == 0 or @savepoints[@savepoints.size - 1].steps == @steps
 
-  spec count = old @savepoints.size
-  claim @savepoints.size == min(count, @savepoint_limit) + 1
-  claim if count <= @savepoint_limit { are_same(@savepoints[..count], old @savepoints) }
-  claim every i in 0..@savepoints.size - 1 {
-    is_same(@savepoints[i], (old @savepoints)[i])
-      or (i + 1 < count and is_same(@savepoints[i], (old @savepoints)[i + 1]))
-  }
-
+  if @savepoint_limit == 0 or @savepoints[@savepoints.size - 1].steps == @steps { return }
   @savepoints.push(Savepoint {
     position: @position,
     variables: @variables,
@@ -376,17 +393,12 @@ fn forget(edit savepoints: List<Savepoint>, index: Size) {
   }
 
   claim is_same(savepoints[index - 1], (old savepoints)[index - 1])
-  claim every key: Key {
-    savepoints[index - 1].undo.get(key)
-      == ((old savepoints)[index - 1].undo.get(key) else (old savepoints)[index].undo.get(key))
+  claim every key: Key, hold: Hold {
+    between = hold_before((old savepoints)[index].undo, key, hold)
+    hold_before(savepoints[index - 1].undo, key, hold)
+      == hold_before((old savepoints)[index - 1].undo, key, between)
   }
 
   dropped = savepoints.remove(index)
-  add_missing(edit savepoints[index - 1].undo, dropped.undo)
-}
-
-fn add_missing(edit undo: Map<Key, Hold>, later: Map<Key, Hold>) {
-  claim every key: Key { undo.get(key) == ((old undo).get(key) else later.get(key)) }
-
-  for key, hold in later { _ = undo.get_or_insert(key, hold) }
+  savepoints[index - 1].undo.absorb(dropped.undo)
 }

@@ -3,7 +3,12 @@ import random
 type Index = Int where 0 <= it <= 3
 type Limit = Int where 0 <= it <= 4
 
-type Move = read_key(Index) | write_key(Index, Int?) | print | give_up(Index, is_exclusive: Bool)
+type Move =
+  | read_key(Index)
+  | write_key(Index, Int?)
+  | lock_span(Index, Index, is_exclusive: Bool)
+  | print
+  | give_up(Index, is_exclusive: Bool)
 
 fn item(index: Int) -> Key { Key { name: "item", indexes: [index] } }
 
@@ -17,9 +22,12 @@ fn Transaction.finish_step(edit self) {
   @count_step()
 }
 
+fn items(first: Int, last: Int) -> Span { Span { family: Key { name: "item" }, first, last } }
+
 fn Transaction.is_in_state_of(self, other: Transaction) -> Bool {
-  (@position, @variables, @steps, @holds, @printed)
-    == (other.position, other.variables, other.steps, other.holds, other.printed)
+  (@position, @variables, @steps, @holds.keys, @printed)
+      == (other.position, other.variables, other.steps, other.holds.keys, other.printed)
+    and @holds.spans.entries() == other.holds.spans.entries()
 }
 
 // Locks and writes item[0], item[1] and so on, one in each step.
@@ -44,6 +52,17 @@ test "a rewind matches a whole copy made at that step" (moves: List<Move>, limit
         work.lock(item(index), :exclusive)
         work.write_key(item(index), value)
       }
+      :lock_span(from, to, is_exclusive) => {
+        span = items(min(from, to), max(from, to))
+        mode: Mode = if is_exclusive { :exclusive } else { :shared }
+        is_gain = [0, 1, 2, 3].any(
+          index => span.first <= index <= span.last and not work.has_lock(item(index), mode)
+        )
+        had_savepoint = work.savepoints.last()?.steps == work.steps
+        expect work.acquire_span(span, mode) == is_gain and work.holds.has_swept(span, mode)
+        expect (work.savepoints.last()?.steps == work.steps)
+          == (had_savepoint or (is_gain and limit > 0))
+      }
       :print => work.print("line {work.steps}")
       :give_up(index, is_exclusive) => {
         wanted: Mode = if is_exclusive { :exclusive } else { :shared }
@@ -58,7 +77,13 @@ test "a rewind matches a whole copy made at that step" (moves: List<Move>, limit
         (before, steps) = (copy work.holds, work.savepoints[target].steps)
         changed = work.rewind(target)
         expect work.is_in_state_of(copies[steps])
-        expect before.all((key, hold) => changed.has(key) or work.hold(key) == hold)
+        expect before.keys.all(
+          (key, hold) => changed.keys.has(key) or work.holds.keys.get(key) == hold
+        )
+        for key in [item(0), item(1), item(2), item(3)] {
+          expect work.hold(key).span_mode == (changed.spans.get(key) else before.get(key).span_mode)
+        }
+
         copies.truncate(steps + 1)
         continue
       }
@@ -81,7 +106,23 @@ test "giving way to a reader undoes the upgrade, and keeps the shared lock" {
 
   expect work.latest_savepoint_freeing(item(7), :exclusive) == 1
   _ = work.rewind(work.latest_savepoint_freeing(item(7), :shared))
-  expect work.holds == Map.of_pairs([(item(0), Hold.written(0)), (item(7), Hold.locked(:shared))])
+  expect work.holds.keys == Map.of_pairs([
+    (item(0), KeyHold { mode: :exclusive, write: :written(0) }),
+    (item(7), KeyHold { mode: :shared }),
+  ])
+}
+
+test "the spans of one step share a savepoint, and a rewind keeps those before it" {
+  var work = sweep(1, 4)
+  _ = work.acquire_span(items(Int.min_value(), 50), :shared)
+  work.finish_step()
+  _ = work.acquire_span(items(40, 60), :exclusive)
+  _ = work.acquire_span(items(40, Int.max_value()), :exclusive)
+  expect work.savepoints.map(point => point.steps) == [0, 1, 2]
+
+  _ = work.rewind(work.latest_savepoint_freeing(item(99), :shared))
+  expect work.holds.spans.entries() == [(items(Int.min_value(), 50), Mode.shared)]
+  expect work.hold(item(0)).mode() is :exclusive
 }
 
 test "the savepoints stay spread over a long transaction" {
