@@ -3,12 +3,14 @@
 import random
 import ./deadlock { Member, Rewind, Wait, next_in }
 import ./expressions { Fault }
-import ./holds { hold_in }
+import ./holds { Hold, Undo, hold_in }
 import ./interpreter
+import ./key_index { KeyIndex }
 import ./keys { Change, Key, Values }
-import ./locks { LockTable, Mode, Request, TransactionId, are_compatible, has_same_queues }
+import ./locks { LockTable, Mode, Request, TransactionId, are_compatible, has_same_queues, weaker }
 import ./script { Program }
-import ./transaction { Savepoint, Transaction, is_at, latest_freeing }
+import ./spans { Span }
+import ./transaction { Savepoint, Transaction, Undone, is_at, latest_freeing }
 
 part engine_terms
 
@@ -51,9 +53,9 @@ type Running {
   kept: Kept? = none,
 }
 
-// What a victim had left after its last rewind. `modes` only has the keys that it has asked for
-// since, as its other locks are still the same.
-type Kept { steps: Size, modes: Map<Key, Mode> = Map() }
+// What a victim had left after its last rewind. `modes` only has the keys and spans that it has
+// asked for since, as its other locks are still the same.
+type Kept { steps: Size, modes: Undo = Undo {} }
 
 type Transactions = Map<TransactionId, Running>
 
@@ -65,12 +67,14 @@ pub type Engine {
   not_joined: List<Size>,  // The next session to join is last.
   running: Transactions = Map(),
   ready: Deque<TransactionId> = Deque(),
-  locks: LockTable = LockTable.new(Map()),
+  locks: LockTable,
+  // The keys that exist, counting unfinished writes, so a loop never has to pass its own deletes.
+  existing: KeyIndex,
   transactions_begun: Int = 0,
 }
   // The lock table agrees with each transaction until it ends, and has just their requests.
   claim every key: Key, id: TransactionId {
-    @locks.mode(key, id) == own_mode(@running, id, key)
+    is_recorded(@locks, key, id, own_hold(@running, id, key))
       or (Int(id) < @transactions_begun and not @running.has(id))
   }
   claim every key: Key, request: Request {
@@ -110,8 +114,13 @@ pub proof fn unfinished_writes_are_private(
   locks.a_writer_is_alone(engine.locks, key, writer, other)
 }
 
-pub fn Engine.new(programs: [Program], settings: Settings) -> Engine {
+pub fn Engine.new(programs: [Program], settings: Settings, committed: Values) -> Engine {
+  from programs
   claim result.savepoint_limit == settings.savepoint_limit
+
+  shapes = script.swept_shapes(programs)
+  var existing = KeyIndex.new(shapes)
+  for key, _ in committed { existing.add(key) }
 
   sessions = List.filled_by(programs.size, session => Size(session))
   Engine {
@@ -119,12 +128,14 @@ pub fn Engine.new(programs: [Program], settings: Settings) -> Engine {
     savepoint_limit: settings.savepoint_limit,
     rng: settings.seed.map(seed => random.new(seed)),
     not_joined: sessions.sorted_by(session => programs[session].delay).reversed(),
+    locks: LockTable.new(shapes),
+    existing,
   }
 }
 
 // Runs a whole script on a copy of the data.
 pub fn rehearse(programs: [Program], settings: Settings, take values: Values) -> Totals {
-  var engine = Engine.new(programs, settings)
+  var engine = Engine.new(programs, settings, values)
   while not engine.is_finished() {
     for event in engine.turn(values) {
       if event is :ended(Ending { outcome: :committed(changes), .. }) {
@@ -148,8 +159,8 @@ pub fn Engine.turn(edit self, committed: Values) -> List<Event> {
   id = @next_ready()
   edit running = @running[id]
   code = @programs[running.session].code
-  step = interpreter.step(code, edit running.work, committed) catch fault {
-    return [@end(id, :failed(code[running.work.position].line, fault))]
+  step = interpreter.step(code, edit running.work, committed, edit @existing) catch fault {
+    return [@discard(id, :failed(code[running.work.position].line, fault), committed)]
   }
 
   if step is :ran | :committed | :aborted { @totals.steps += 1 }
@@ -158,9 +169,13 @@ pub fn Engine.turn(edit self, committed: Values) -> List<Event> {
       @ready.push_back(id)
       []
     }
-    :needs_lock(key, mode) => @request_lock(id, key, mode)
+    :needs_lock(key, mode) => @request_lock(id, key, mode, committed)
+    :needs_span(span, mode) => {
+      stop = @sweep(id, span, mode) else return []
+      @request_lock(id, span.key(stop), mode, committed)
+    }
     :committed => [@end(id, :committed(@running[id].work.changes()))]
-    :aborted => [@end(id, :aborted)]
+    :aborted => [@discard(id, :aborted, committed)]
     :reached_end => @finish_session(id)
   }
 }
@@ -228,6 +243,17 @@ fn Engine.end(edit self, id: TransactionId, take outcome: Outcome) -> Event {
   @record_ending(ended, outcome)
 }
 
+// Ends a transaction whose writes won't be saved.
+fn Engine.discard(edit self, id: TransactionId, take outcome: Outcome, committed: Values) -> Event {
+  proved require @has_turn(id)
+
+  for key, hold in @running[id].work.holds.keys {
+    if hold.write is :written(_) { @existing.set(key, committed.has(key)) }
+  }
+
+  @end(id, outcome)
+}
+
 fn Engine.record_ending(edit self, ended: Running, take outcome: Outcome) -> Event {
   match outcome {
     :committed(_) => @totals.commits += 1
@@ -246,11 +272,15 @@ fn Engine.release(edit self, id: TransactionId) -> Running {
   claim every victim: TransactionId { not is_in_state(@running, victim, :gave_way(id)) }
 
   ended = @running.swap_remove(id) else panic("only a running transaction has turns")
-  for key, _ in ended.work.holds.keys {
-    invariant every held: Key { _rest.has(held) or @locks.mode(held, id) is :unlocked }
+  @locks.release_spans(id, ended.work.holds.spans)
+  for (span, mode) in ended.work.holds.spans.entries() {
+    for key in @locks.awaited_keys(span, mode) { @unlock(key, id) }
+  }
 
-    @locks.weaken(key, id, :unlocked)
-    @grant(key)
+  for key, _ in ended.work.holds.keys {
+    invariant every held: Key { _rest.has(held) or @locks.key_mode(held, id) is :unlocked }
+
+    @unlock(key, id)
   }
 
   for at, victim in ended.victims {
@@ -265,11 +295,20 @@ fn Engine.release(edit self, id: TransactionId) -> Running {
   ended
 }
 
+fn Engine.unlock(edit self, key: Key, ended: TransactionId) {
+  proved require Int(ended) < @transactions_begun and not @running.has(ended)
+
+  @locks.weaken(key, ended, :unlocked)
+  @grant(key)
+}
+
 fn Engine.grant(edit self, key: Key) {
   claim every id: TransactionId { is_undisturbed(old @running, @running, id) }
   claim every held: Key, id: TransactionId {
-    @running.has(id) or @locks.mode(held, id) == (old @locks).mode(held, id)
+    @running.has(id) or @locks.key_mode(held, id) == (old @locks).key_mode(held, id)
   }
+
+  claim locks.has_same_spans(@locks, old @locks)
 
   granted = @locks.grant(key)
   prove every request in granted {
@@ -285,7 +324,7 @@ fn Engine.grant(edit self, key: Key) {
     invariant every i in 0..at { is_in_state(@running, granted[i].owner, :ready) }
     invariant every i in 0..at {
       every held: Key {
-        own_mode(@running, granted[i].owner, held) == @locks.mode(held, granted[i].owner)
+        is_recorded(@locks, held, granted[i].owner, own_hold(@running, granted[i].owner, held))
       }
     }
 
@@ -305,23 +344,46 @@ fn Engine.grant(edit self, key: Key) {
   }
 }
 
-fn Engine.request_lock(edit self, id: TransactionId, key: Key, mode: Mode) -> List<Event> {
+// Locks what's free of a span. If it returns an index, the transaction has to queue for that next.
+fn Engine.sweep(edit self, id: TransactionId, span: Span, mode: Mode) -> Int? {
+  proved require @has_turn(id)
+  claim if result is not none { @has_turn(id) }
+
+  stop = @locks.sweep(span, Request { owner: id, mode })
+  passed = span.below(stop) else return stop
+  edit sweeper = @running[id]
+  if edit sweeper.kept is some(kept) { kept.modes.note_span(passed, sweeper.work.holds) }
+  is_gain = sweeper.work.acquire_span(passed, mode)
+
+  // As with a `read`, locks that it already had don't cost it a turn.
+  if stop is none {
+    if is_gain { @ready.push_back(id) } else { @ready.push_front(id) }
+  }
+
+  stop
+}
+
+fn Engine.request_lock(
+  edit self,
+  id: TransactionId,
+  key: Key,
+  mode: Mode,
+  committed: Values,
+) -> List<Event> {
   proved require @has_turn(id)
 
   edit waiter = @running[id]
-  if edit waiter.kept is some(kept) {
-    _ = kept.modes.get_or_insert(key, waiter.work.hold(key).mode())
-  }
+  if edit waiter.kept is some(kept) { kept.modes.note_key(key, waiter.work.holds) }
 
   waiter.state = :wants(key, mode)
   @locks.request(key, Request { owner: id, mode })
   @grant(key)
-  if @running[id].state is :ready { [] } else { @break_deadlocks(id) }
+  if @running[id].state is :ready { [] } else { @break_deadlocks(id, committed) }
 }
 
 // A new circle has to pass through the transaction that just began to wait, or through a victim,
 // which now waits for the oldest.
-fn Engine.break_deadlocks(edit self, waiter: TransactionId) -> List<Event> {
+fn Engine.break_deadlocks(edit self, waiter: TransactionId, committed: Values) -> List<Event> {
   var events = List<Event>(), suspects: List<TransactionId> = [waiter]
   while suspects.pop() is some(suspect) {
     circles = @circles_through(suspect)
@@ -329,7 +391,7 @@ fn Engine.break_deadlocks(edit self, waiter: TransactionId) -> List<Event> {
     // A later circle's victim may break an earlier circle too, but never the other way around.
     for circle in reverse circles {
       if not @is_circle(circle) { continue }
-      broken = @break_circle(circle)
+      broken = @break_circle(circle, committed)
       suspects.push(broken.victim)
       events.push(:deadlock(broken))
     }
@@ -427,13 +489,13 @@ fn Engine.assess_circle(self, circle: [TransactionId]) -> (List<Wait>, List<Memb
   (waits, members)
 }
 
-fn Engine.break_circle(edit self, circle: [TransactionId]) -> Deadlock {
+fn Engine.break_circle(edit self, circle: [TransactionId], committed: Values) -> Deadlock {
   // Nobody loses work except in a real deadlock.
   proved require every at in 0..circle.size { @blockers_of(circle[at]).has(next_in(circle, at)) }
 
   // Only one transaction is rewound, and it isn't the oldest of the circle.
   claim Engine.give_way.calls.size <= 1
-  claim before Engine.give_way(_, rewound_id, _, _) {
+  claim before Engine.give_way(_, rewound_id, _, _, _) {
     circle.has(rewound_id) and any id in circle { id < rewound_id }
   }
 
@@ -481,7 +543,7 @@ fn Engine.break_circle(edit self, circle: [TransactionId]) -> Deadlock {
   @totals.steps_lost += rewind.steps_lost
   @totals.steps_lost_by_restarts += @restart_loss(victim.id, waits)
 
-  @give_way(victim.id, rewind.savepoint, oldest)
+  @give_way(victim.id, rewind.savepoint, oldest, committed)
   rewound = @running[victim.id]
   Deadlock {
     waits,
@@ -499,13 +561,19 @@ fn Engine.restart_loss(self, victim: TransactionId, waits: [Wait]) -> Int {
     else panic("a victim holds a contested lock")
   work = @running[victim].work
   kept = @running[victim].kept else return work.steps
-  kept_mode = kept.modes.get(key) else work.hold(key).mode()
+  kept_mode = kept.modes.get(key, work.hold(key)).mode()
   if are_compatible(kept_mode, wanted) { work.steps } else { work.steps - kept.steps }
 }
 
 // Rewinds the victim, and parks it until the oldest ends. A victim that resumed at once could take
 // its locks back, and two transactions could then rewind each other for ever.
-fn Engine.give_way(edit self, victim: TransactionId, savepoint: Size, oldest: TransactionId) {
+fn Engine.give_way(
+  edit self,
+  victim: TransactionId,
+  savepoint: Size,
+  oldest: TransactionId,
+  committed: Values,
+) {
   proved require not is_in_state(@running, victim, :ready)
   claim (old @running).get(victim) is some(was)
     and savepoint < was.work.savepoints.size
@@ -513,20 +581,13 @@ fn Engine.give_way(edit self, victim: TransactionId, savepoint: Size, oldest: Tr
   claim is_in_state(@running, victim, :gave_way(oldest))
   claim every id: TransactionId { id == victim or is_undisturbed(old @running, @running, id) }
 
-  var keys = @running[victim].work.rewind(savepoint).keys
-  for at, key in keys {
-    invariant every held: Key, owner: TransactionId {
-      @locks.mode(held, owner)
-        == if owner == victim and keys[..at].has(held) {
-          own_mode(@running, victim, held)
-        } else {
-          (old @locks).mode(held, owner)
-        }
-    }
+  undone = @running[victim].work.rewind(savepoint)
+  work = @running[victim].work
+  for key in undone.keys { @existing.set(key, work.value(key, committed) is not none) }
+  give_back(edit @locks, victim, undone, work)
 
-    @locks.weaken(key, victim, @running[victim].work.hold(key).mode())
-  }
-
+  var keys = undone.spans.entries().flat_map(((span, _)) => @locks.awaited_keys(span, :exclusive))
+  keys.append(undone.keys)
   if replace(edit @running[victim].state, :gave_way(oldest)) is :wants(key, _) {
     @locks.withdraw(key, victim)
     keys.push(key)
@@ -540,4 +601,38 @@ fn Engine.give_way(edit self, victim: TransactionId, savepoint: Size, oldest: Tr
 
     @grant(key)
   }
+}
+
+// Weakens a victim's locks to those that its rewind left it.
+fn give_back(edit lock_table: LockTable, victim: TransactionId, undone: Undone, work: Transaction) {
+  claim has_same_queues(lock_table, old lock_table)
+  claim every key: Key, owner: TransactionId {
+    had = (old lock_table).key_mode(key, owner)
+    is_undone = owner == victim and undone.keys.has(key)
+    lock_table.key_mode(key, owner)
+      == if is_undone { weaker(had, hold_in(work.holds, key).key_mode) } else { had }
+  }
+
+  claim every key: Key, owner: TransactionId {
+    had = (old lock_table).span_mode(key, owner)
+    lock_table.span_mode(key, owner)
+      == if owner == victim and undone.spans.value_of(key) is some(mode) {
+        weaker(had, mode)
+      } else {
+        had
+      }
+  }
+
+  for at, key in undone.keys {
+    invariant every held: Key, owner: TransactionId {
+      had = (old lock_table).key_mode(held, owner)
+      is_done = owner == victim and undone.keys[..at].has(held)
+      lock_table.key_mode(held, owner)
+        == if is_done { weaker(had, hold_in(work.holds, held).key_mode) } else { had }
+    }
+
+    lock_table.weaken(key, victim, work.hold(key).key_mode)
+  }
+
+  lock_table.weaken_spans(victim, undone.spans)
 }

@@ -5,7 +5,7 @@ data Run { log: List<Text>, values: Text, totals: Totals }
 
 fn run(text: Str, savepoint_limit: Size = 16) -> Run {
   programs = script.parse(text)
-  var engine = Engine.new(programs, Settings { savepoint_limit })
+  var engine = Engine.new(programs, Settings { savepoint_limit }, Values())
   var values = Values(), log = List<Text>()
   while not engine.is_finished() {
     for event in engine.turn(values) {
@@ -170,7 +170,7 @@ test "a run is the same as its transactions one after another" {
   for seed in batch * 100..batch * 100 + 100 {
     var serial = model.generate(seed), values = Values(), turns = 0
     programs = script.parse(serial.text)
-    var engine = Engine.new(programs, settings_for(seed))
+    var engine = Engine.new(programs, settings_for(seed), values)
     while not engine.is_finished() {
       turns += 1
       expect turns < max_turns
@@ -343,7 +343,10 @@ fn Coverage.count_failure(
 fn audit(seed: Int, edit coverage: Coverage) {
   programs = script.parse(model.generate(seed).text)
   settings = settings_for(seed)
-  var engine = Engine.new(programs, settings), values = Values(), copies = Copies(), turns = 0
+  var engine = Engine.new(programs, settings, Values())
+  var values = Values()
+  var copies = Copies()
+  var turns = 0
   var restarts = Restarts {}
   while not engine.is_finished() {
     turns += 1
@@ -431,7 +434,7 @@ test "when one wait closes several circles, each of them loses just one member's
   var by_hub = 0, by_others = 0
   for seed in 0..300 {
     programs = script.parse(circles_with_a_hub(seed))
-    var engine = Engine.new(programs, Settings { savepoint_limit: [0, 1, 16][seed % 3] })
+    var engine = Engine.new(programs, Settings { savepoint_limit: [0, 1, 16][seed % 3] }, Values())
     var broken = List<Deadlock>()
     while broken.is_empty() {
       for event in engine.turn(Values()) {

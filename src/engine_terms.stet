@@ -1,9 +1,18 @@
 // The terms that the engine's claims use. None of this runs.
 part of engine
 
-// The lock that a transaction's own work says that it has. One that isn't running has none.
+// What a transaction's own work says that it has of a key. One that isn't running has nothing.
+spec fn own_hold(running: Transactions, id: TransactionId, key: Key) -> Hold {
+  if running.get(id) is some(current) { hold_in(current.work.holds, key) } else { Hold {} }
+}
+
 spec fn own_mode(running: Transactions, id: TransactionId, key: Key) -> Mode {
-  if running.get(id) is some(current) { hold_in(current.work.holds, key).mode() } else { :unlocked }
+  own_hold(running, id, key).mode()
+}
+
+// Whether the lock table gives a transaction just the locks of this hold.
+spec fn is_recorded(lock_table: LockTable, key: Key, id: TransactionId, hold: Hold) -> Bool {
+  lock_table.key_mode(key, id) == hold.key_mode and lock_table.span_mode(key, id) == hold.span_mode
 }
 
 spec fn is_in_state(running: Transactions, id: TransactionId, state: State) -> Bool {

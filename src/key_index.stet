@@ -45,6 +45,10 @@ pub fn KeyIndex.remove(edit self, key: Key) {
   if family.indexes.is_empty() { @families.swap_remove(at.family) }
 }
 
+pub fn KeyIndex.set(edit self, key: Key, is_member: Bool) {
+  if is_member { @add(key) } else { @remove(key) }
+}
+
 // Returns the lowest index in a span whose key is in the set and passes a test.
 pub fn KeyIndex.find(self, span: Span, is_wanted: fn(Int) -> Bool) -> Int? {
   require @covers(span.family.name, span.family.indexes.size + 1)

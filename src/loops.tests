@@ -118,7 +118,8 @@ test "every loop runs its body once for each value, in order, through commits an
   var deadlocks = 0
   for seed in 0..1000 {
     programs = script.parse(draw(seed).lines.join("\n")) catch _ { continue }
-    var sessions = Engine.new(programs, Settings { savepoint_limit: [0, 1, 16][seed % 3], seed })
+    var sessions =
+      Engine.new(programs, Settings { savepoint_limit: [0, 1, 16][seed % 3], seed }, Values())
     var values = Values(), loops = Map<Text, List<Rounds>>()
     while not sessions.is_finished() {
       expect sessions.totals.steps < 100_000

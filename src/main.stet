@@ -74,7 +74,7 @@ fn load(database: cli.File) -> Values {
 
 fn run(database: cli.File, programs: [Program], settings: Settings, is_quiet: Bool) -> u8 {
   var saved = store.open(database.path()) catch e { fail database_stop(database, e) }
-  var sessions = Engine.new(programs, settings)
+  var sessions = Engine.new(programs, settings, saved.values)
   while not sessions.is_finished() {
     for event in sessions.turn(saved.values) {
       match event {

@@ -188,6 +188,209 @@ test "a loop's variable can be set around it, be in its bounds and serve a later
   })
 }
 
+test "a loop over keys visits those with its name, its indexes and one more" with scenarios {
+  accounts = `
+    session setup {
+      write account[4000000017] = 300; write account[-5] = 0; write account[12] = 100
+      write account[9223372036854775807] = 7; write account[40] = 1
+      write account = 1; write account[13][1] = 1; write accounts[14] = 1
+      write entry[12][20270105] = 60; write entry[12][20270201] = 40; write entry[4000000017][20270131] = 300
+      commit
+      delete account[40]
+      for n of account { read b = account[n]; print n, b }
+      print "last", n
+    }
+    `
+  january = `
+    session january {
+      for n in 0 to 9999999999 of account {
+        of = n
+        for day in 20270101 to 20270131 of entry[of] { of = 0; print n, day }
+      }
+      for n of entry { print "never" }
+      for n in 13 to 12 of account { print "never" }
+      print n, day
+    }
+    `
+  with_tool(() => {
+    expect run_command("run db -", input: accounts) == printed(`
+      setup committed 11 writes after 12 steps
+      setup: -5 0
+      setup: 12 100
+      setup: 4000000017 300
+      setup: 9223372036854775807 7
+      setup: last 9223372036854775807
+      setup committed 1 write after 15 steps
+      27 steps, 0 deadlocks: 2 committed, 0 aborted, 0 failed
+      `)
+    expect run_command("run db -", input: january) == printed(`
+      january: 12 20270105
+      january: 4000000017 20270131
+      january: 4000000017 20270131
+      january committed 0 writes after 16 steps
+      16 steps, 0 deadlocks: 1 committed, 0 aborted, 0 failed
+      `)
+  })
+}
+
+test "a loop over keys sees its body's writes, and goes on after a commit or an abort"
+    with scenarios {
+  text = `
+    session a {
+      write job[10] = 1; write job[20] = 1; write job[30] = 1
+      for n of job exclusive {
+        print n
+        if n == 10 { write job[5] = 1; write job[15] = 1; delete job[20]; commit }
+        if n == 15 { write job[16] = 1; delete job[30]; abort }
+      }
+    }
+    `
+  with_tool(() => {
+    expect run_command("run db -", input: text) == printed(`
+      a: 10
+      a committed 5 writes after 10 steps
+      a: 15
+      a aborted after 8 steps
+      a: 30
+      a committed 0 writes after 5 steps
+      23 steps, 0 deadlocks: 2 committed, 1 aborted, 0 failed
+      `)
+  })
+}
+
+test "a loop over keys holds the gaps behind it, and waits for unfinished writes ahead"
+    with scenarios {
+  text = `
+    session setup { write account[10] = 1; write account[20] = 1 }
+    session audit after 100 {
+      for n of account { print n; for i in 1 to 100 {} }
+    }
+    session behind after 100 { for i in 1 to 30 {} write account[9] = 1 }
+    session ahead after 100 { for i in 1 to 50 {} write account[11] = 1 }
+    session unsure after 100 { write account[15] = 1; delete account[20]; for i in 1 to 600 {} abort }
+    `
+  with_tool(() => {
+    expect run_command("run db -", input: text) == printed(`
+      setup committed 2 writes after 2 steps
+      ahead committed 1 write after 52 steps
+      unsure aborted after 604 steps
+      audit: 10
+      audit: 11
+      audit: 20
+      audit committed 0 writes after 310 steps
+      behind committed 1 write after 32 steps
+      1,000 steps, 0 deadlocks: 4 committed, 1 aborted, 0 failed
+      `)
+  })
+}
+
+test "a victim gives up the gaps after its savepoint, and finds a key that's put there"
+    with scenarios {
+  text = `
+    session setup { for i in 1 to 5 { write account[i * 1000000000] = 100 } }
+    session teller after 100 {
+      write account[5000000000] = 60
+      for i in 1 to 100 {}
+      write account[3500000000] = 40
+    }
+    session audit after 100 {
+      sum = 0
+      for n of account {
+        read b = account[n]
+        sum = sum + b
+      }
+      print sum
+    }
+    `
+  with_tool(() => {
+    expect run_command("run db -", input: text) == printed(`
+      setup committed 5 writes after 11 steps
+      deadlock: teller waits for audit on account[3500000000], audit waits for teller on account[5000000000]
+        teller is the oldest
+        audit rewinds to line 9, and loses 3 of 13 steps
+      teller committed 2 writes after 103 steps
+      audit: 500
+      audit committed 0 writes after 21 steps
+      138 steps, 1 deadlock: 3 committed, 0 aborted, 0 failed
+      rewinds lost 3 steps where restarting the same victims would have lost 13: 10 steps saved
+      `)
+  })
+}
+
+test "two sessions can't both book a stretch that they found empty" with scenarios {
+  text = `
+    session first {
+      taken = 0
+      for t in 900 to 1000 of booking { taken = t }
+      for i in 1 to 100 {}
+      if taken { print "taken at", taken } else { write booking[930] = 1 }
+    }
+    session second {
+      taken = 0
+      for t in 900 to 1000 of booking { taken = t }
+      for i in 1 to 30 {}
+      if taken { print "taken at", taken } else { write booking[945] = 2 }
+    }
+    `
+  with_tool(() => {
+    expect run_command("run db -", input: text) == printed(`
+      deadlock: first waits for second on booking[930], second waits for first on booking[945]
+        first is the oldest
+        second rewinds to line 9, and loses 33 of 34 steps
+      first committed 1 write after 105 steps
+      second: taken at 930
+      second committed 0 writes after 37 steps
+      175 steps, 1 deadlock: 2 committed, 0 aborted, 0 failed
+      rewinds lost 33 steps where restarting the same victims would have lost 34: 1 step saved
+      `)
+  })
+}
+
+test "a victim that's waiting within a test loses no steps" with scenarios {
+  text = `
+    session setup { write k[10] = 1; write k[20] = 1; write k[90] = 1 }
+    session elder after 100 {
+      for n in 50 to 99 of k { print n }
+      for i in 1 to 100 {}
+      for n in 30 to 40 of k { print n }
+    }
+    session sweep after 100 {
+      for i in 1 to 30 {}
+      for n of k exclusive { print n }
+    }
+    `
+  with_tool(() => {
+    expect run_command("run db -", input: text) == printed(`
+      setup committed 3 writes after 3 steps
+      deadlock: elder waits for sweep on k[30], sweep waits for elder on k[50]
+        elder is the oldest
+        sweep rewinds to line 9, and loses 0 of 35 steps
+      elder: 90
+      elder committed 0 writes after 105 steps
+      sweep: 10
+      sweep: 20
+      sweep: 90
+      sweep committed 0 writes after 38 steps
+      146 steps, 1 deadlock: 3 committed, 0 aborted, 0 failed
+      rewinds lost 0 steps where restarting the same victims would have lost 35: 35 steps saved
+      `)
+  })
+}
+
+test "the body of a loop over keys can't set its variable" with scenarios {
+  text = `
+    session a {
+      for n of account {
+        read n = account[n]
+      }
+    }
+    `
+  with_tool(() => {
+    expect run_command("run db -", input: text)
+      == refused(2, "-:3:10: `n` is the variable of the loop on line 2")
+  })
+}
+
 test "compare runs both ways from the saved data, and saves nothing" with scenarios {
   with_tool(() => {
     _ = run_command("run db setup")

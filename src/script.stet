@@ -2,6 +2,7 @@
 // loops is then just a position and its variables, which a savepoint can copy.
 import scan { Scanner }
 import ./expressions { Expression, KeyExpression }
+import ./key_index { Shapes }
 import ./syntax { Slots, eat_keyword, expect_keyword, parse_name }
 
 // One session's code. It joins the run once the others have taken `delay` steps.
@@ -23,7 +24,11 @@ pub type Action =
   | abort
 
 // The slots of a `for` loop's variable, and of a hidden one that holds its last value.
-pub data Counter { slot: Size, last_slot: Size }
+pub data Counter { slot: Size, last_slot: Size, sweep: Frozen<Sweep>? }
+
+// What makes a loop visit just the keys that exist. Its family's indexes are worked out once, and
+// kept in hidden slots.
+pub data Sweep { family: KeyExpression, index_slots: List<Size>, is_exclusive: Bool }
 
 pub type Piece = text(Text) | value(Expression)
 
@@ -69,6 +74,18 @@ pub fn parse(text: Str) -> List<Program> {
   }
 
   programs
+}
+
+pub fn swept_shapes(programs: [Program]) -> Shapes {
+  var shapes = Shapes()
+  for program in programs {
+    for instruction in program.code {
+      :repeat_loop(Counter { sweep: some(sweep), .. }, _) = instruction.action else continue
+      shapes.get_or_insert(sweep.family.name, Set()).add(sweep.index_slots.size + 1)
+    }
+  }
+
+  shapes
 }
 
 type Compiler {
@@ -206,18 +223,39 @@ fn Compiler.for_loop(edit self, edit input: Scanner, line: Int) {
   claim if succeeds { @has_extended(old self) }
 
   target = parse_target(edit input, "a variable")
-  expect_keyword(edit input, "in")
-  first = @expression(edit input)
-  expect_keyword(edit input, "to")
-  last = @expression(edit input)
-
+  (first, last, is_sweep) = @loop_bounds(edit input)
   top = @reserve(line)
-  counter = Counter { slot: @slot_to_set(input, target), last_slot: @slot("end of loop {top}") }
+  sweep = if is_sweep { some(Frozen.of(@sweep(edit input, top))) } else { none }
+  counter = Counter {
+    slot: @slot_to_set(input, target),
+    last_slot: @slot("end of loop {top}"),
+    sweep,
+  }
+
   @open_loops[counter.slot] = line
   @block(edit input)
   @open_loops.swap_remove(counter.slot)
   @emit(line, :repeat_loop(counter, top + 1))
   @code[top].action = :enter_loop(counter, first, last, @code.size)
+}
+
+// Returns a loop's bounds, and whether it has an `of`, with which they may be left out.
+fn Compiler.loop_bounds(self, edit input: Scanner) -> (Expression, Expression, Bool) {
+  if eat_keyword(edit input, "of") {
+    return (:number(Int.min_value()), :number(Int.max_value()), true)
+  }
+
+  expect_keyword(edit input, "in")
+  first = @expression(edit input)
+  expect_keyword(edit input, "to")
+  last = @expression(edit input)
+  (first, last, eat_keyword(edit input, "of"))
+}
+
+fn Compiler.sweep(edit self, edit input: Scanner, top: Size) -> Sweep {
+  family = syntax.parse_key(edit input, @slots)
+  index_slots = List.filled_by(family.indexes.size, at => @slot("index {at} of loop {top}"))
+  Sweep { family, index_slots, is_exclusive: eat_keyword(edit input, "exclusive") }
 }
 
 fn Compiler.expression(self, edit input: Scanner) -> Expression {

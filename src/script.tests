@@ -70,3 +70,12 @@ test "a damaged script is refused, or has only targets inside its code" (at: u16
     expect program.code.filter_map(step => target(step.action)).all(to => to <= program.code.size)
   }
 }
+
+test "a loop over keys needs a key, and both bounds or neither" {
+  expect mistake("session a \{ for n of \{} }") == "1:22: expected a key"
+  expect mistake("session a \{ for n in 1 of k \{} }") == "1:24: expected `to`"
+  expect mistake("session a \{ for n in 1 to 2 exclusive \{} }") == "1:29: expected `\{`"
+  expect mistake("session a \{ for n of k[n] \{} }") == "1:24: no variable `n` is set above"
+  expect mistake("session a \{ for n in 1 to 2 \{ for n of k \{} } }")
+    == "1:35: `n` is the variable of the loop on line 1"
+}
