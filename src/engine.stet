@@ -338,6 +338,8 @@ fn Engine.grant(edit self, key: Key) {
     }
 
     edit waiter = @running[request.owner]
+
+    // allow(slow-guard): it only looks up one key.
     waiter.work.acquire(key, request.mode)
     waiter.state = :ready
     @ready.push_back(request.owner)

@@ -148,6 +148,38 @@ test "a session joins early if nobody is running" {
   expect run("").log == [] and run("session a \{}").log == []
 }
 
+test "a loop that finds no key is still a commit, unless its bounds are the wrong way around" {
+  expect run("session a \{ for n of k \{} }").log == ["a"]
+  expect run("session a \{ for n in 1 to 0 of k \{} }").log == []
+}
+
+// With one savepoint, a needless one in the loop would push out the one at line 4.
+test "a test that passes only keys that are already locked makes no savepoint" {
+  result = run(
+    `
+      session elder { write a = 1; for i in 1 to 50 {} write b = 1 }
+      session younger {
+        write k[1] = 1; delete k[2]; write k[3] = 1
+        write b = 2
+        for n in 1 to 3 of k {}
+        read x = a
+      }
+      `,
+    1,
+  )
+  expect result.log == ["younger rewinds to line 4", "elder", "younger"]
+}
+
+test "those that wait in a loop's stretch are let in from its low end" {
+  result = run(`
+    session audit { write k[5] = 0; for n of k {} for i in 1 to 50 {} }
+    session high after 9 { write k[9] = 1 }
+    session middle after 9 { write k[5] = 1 }
+    session low after 9 { write k[1] = 1 }
+    `)
+  expect result.log == ["audit", "low", "middle", "high"]
+}
+
 // Each script is run with several limits, in turn and at random.
 fn settings_for(seed: Int) -> Settings {
   Settings {
@@ -166,9 +198,9 @@ table model_end(outcome: Outcome) -> model.End {
 }
 
 test "a run is the same as its transactions one after another" {
-  batch = each(0..10)
+  (batch, has_key_loops) = (each(0..10), each(false, true))
   for seed in batch * 100..batch * 100 + 100 {
-    var serial = model.generate(seed), values = Values(), turns = 0
+    var serial = model.generate(seed, has_key_loops), values = Values(), turns = 0
     programs = script.parse(serial.text)
     var engine = Engine.new(programs, settings_for(seed), values)
     while not engine.is_finished() {
@@ -205,6 +237,14 @@ test "two transactions don't rewind each other for ever" {
 // A whole copy of each running transaction, for each number of steps that it has taken.
 type Copies = Map<TransactionId, List<Transaction>>
 
+// Within a loop's test, a transaction has more than the copy made at the start of that step.
+data Waiting { holds: holds.Holds, savepoints: List<Size> }
+
+// Random scripts only use these indexes, and the wide gaps that 99 and -99 stand for.
+const probes = [Int.min_value(), -99, -1, 0, 1, 2, 3, 4, 5, 99, Int.max_value()]
+
+fn probe(index: Int) -> Key { Key { name: "k", indexes: [index] } }
+
 // What restarting the same victims would have lost. `kept` has the steps that each was left with at
 // its last rewind.
 data Restarts { steps_lost: Int = 0, kept: Map<TransactionId, Int> = Map() }
@@ -224,17 +264,20 @@ data Coverage {
   divisions_by_zero: Int = 0,
   failed_with_waiters: Int = 0,
   failed_with_victims: Int = 0,
+  gaps_contested: Int = 0,
+  rewinds_within_tests: Int = 0,
+  sweeps_behind_writers: Int = 0,
 }
 
 fn blocks(held: Mode, wanted: Mode) -> Bool {
   held is :exclusive or (held is :shared and wanted is :exclusive)
 }
 
-// Checks a deadlock against the spec's words. `savepoints` has the steps of those that each
-// transaction had, and the copies of the victim are cut back to where it should now be.
+// Checks a deadlock against the spec's words. `waiting` has each transaction as it waited. That and
+// the copies of the victim are cut back to where it should now be.
 fn check_deadlock(
   broken: Deadlock,
-  savepoints: Map<TransactionId, List<Size>>,
+  edit waiting: Map<TransactionId, Waiting>,
   edit copies: Copies,
   edit restarts: Restarts,
   edit coverage: Coverage,
@@ -246,20 +289,22 @@ fn check_deadlock(
     history = copies[wait.blocker]
     now = history.size - 1
     if wait.reason is :queued(key) {
-      expect history[now].hold(key).mode() is not :exclusive
+      expect waiting[wait.blocker].holds.get(key).mode() is not :exclusive
       coverage.queued += 1
     }
 
     coverage.gave_way += Int(wait.reason is :gave_way)
     :held(key, wanted) = wait.reason else continue
-    expect blocks(history[now].hold(key).mode(), wanted)
-    freeing = savepoints[wait.blocker].filter(steps => {
+    expect blocks(waiting[wait.blocker].holds.get(key).mode(), wanted)
+    freeing = waiting[wait.blocker].savepoints.filter(steps => {
       steps <= now and not blocks(history[steps].hold(key).mode(), wanted)
     })
 
     target = freeing.max() else panic("the start frees every lock")
     if wait.blocker != oldest { options.push((now - target, wait.blocker, target)) }
     if wait.blocker == broken.victim {
+      coverage.gaps_contested += Int(not waiting[wait.blocker].holds.keys.has(key))
+      coverage.rewinds_within_tests += Int(target == now)
       coverage.downgrades += Int(history[target].hold(key).mode() is :shared)
 
       // A restart would have freed a lock that it kept, and has lost the kept steps already.
@@ -274,6 +319,7 @@ fn check_deadlock(
   (_, victim, target) = options.min_by(option => (option.0, -Int(option.1))) else panic("no victim")
   expect broken.victim == victim
   copies[victim].truncate(target + 1)
+  waiting[victim].holds = copies[victim][target].holds
   coverage.partial += Int(target > 0)
   coverage.choices += Int(options.size > 1)
 }
@@ -281,8 +327,8 @@ fn check_deadlock(
 // Checks that the lock table agrees with the transactions, that no two of them hold conflicting
 // locks, and that all of them could finish in some order.
 fn Engine.check_locks(self) {
-  for index in 0..5 {
-    key = Key { name: "k", indexes: [index] }
+  for index in probes {
+    key = probe(index)
     for id, running in @running {
       mode = running.work.hold(key).mode()
       expect @locks.mode(key, id) == mode
@@ -340,8 +386,56 @@ fn Coverage.count_failure(
   @failed_with_victims += Int(woken.any(state => state is :gave_way(_)))
 }
 
-fn audit(seed: Int, edit coverage: Coverage) {
-  programs = script.parse(model.generate(seed).text)
+// If the next turn is a sweep, this takes it as far as its wait, and checks it index by index.
+fn Engine.check_next_sweep(edit self, values: Values, edit coverage: Coverage) {
+  id = @next_ready()
+  var before = copy @running[id].work
+  step = interpreter.step(
+    @programs[@running[id].session].code,
+    edit before,
+    values,
+    edit @existing,
+  ) catch _ {
+    return
+  }
+
+  :needs_span(span, mode) = step else return
+  stop = @sweep(id, span, mode)
+
+  var expected_stop: Int? = none, has_gained = false
+  for index in probes {
+    key = probe(index)
+    is_wanted =
+      span.first <= index <= span.last and expected_stop is none and not before.has_lock(key, mode)
+    is_held =
+      @running.any((other, rival) => other != id and blocks(rival.work.hold(key).mode(), mode))
+    is_behind = mode is :shared
+      and @running.any((other, rival) => other < id and rival.state == :wants(key, :exclusive))
+    if is_wanted and (is_held or is_behind) { expected_stop = index }
+    is_gained = is_wanted and expected_stop is none
+    expect @running[id].work.hold(key).mode()
+      == if is_gained { mode } else { before.hold(key).mode() }
+    has_gained = has_gained or is_gained
+    coverage.sweeps_behind_writers += Int(is_wanted and is_behind and not is_held)
+
+    // It passes no key that it should have stopped at.
+    if span.first <= index < span.last and expected_stop is none {
+      expect before.value(key, values) is none
+    }
+  }
+
+  expect stop == expected_stop
+  latest = if has_gained and @savepoint_limit > 0 {
+    before.steps
+  } else {
+    before.savepoints.last()?.steps
+  }
+
+  expect @running[id].work.savepoints.last()?.steps == latest
+}
+
+fn audit(seed: Int, has_key_loops: Bool, edit coverage: Coverage) {
+  programs = script.parse(model.generate(seed, has_key_loops).text)
   settings = settings_for(seed)
   var engine = Engine.new(programs, settings, Values())
   var values = Values()
@@ -353,12 +447,18 @@ fn audit(seed: Int, edit coverage: Coverage) {
     expect turns < max_turns
     engine.join_sessions()
     states = Map.of_pairs(engine.running.map((id, running) => (id, running.state)))
-    var savepoints = Map<TransactionId, List<Size>>()
+    var waiting = Map<TransactionId, Waiting>(), ahead = copy engine
+    ahead.check_next_sweep(values, edit coverage)
     for id, running in engine.running {
       edit history = copies.get_or_insert(id, [])
       if history.size == running.work.steps { history.push(running.work) }
-      savepoints[id] = running.work.savepoints.map(point => point.steps)
-      expect savepoints[id].size <= settings.savepoint_limit + 1
+      work = ahead.running[id].work
+      waiting[id] = Waiting {
+        holds: work.holds,
+        savepoints: work.savepoints.map(point => point.steps),
+      }
+
+      expect work.savepoints.size <= settings.savepoint_limit + 1
     }
 
     var victims = List<TransactionId>()
@@ -370,7 +470,7 @@ fn audit(seed: Int, edit coverage: Coverage) {
           :failed(_, fault) => coverage.count_failure(fault, states, engine)
         }
         :deadlock(broken) => {
-          check_deadlock(broken, savepoints, edit copies, edit restarts, edit coverage)
+          check_deadlock(broken, edit waiting, edit copies, edit restarts, edit coverage)
           victims.push(broken.victim)
         }
       }
@@ -381,6 +481,7 @@ fn audit(seed: Int, edit coverage: Coverage) {
       (now, then) = (engine.running[victim].work, copies[victim][copies[victim].size - 1])
       expect (now.position, now.variables, now.steps, now.holds.keys, now.printed)
         == (then.position, then.variables, then.steps, then.holds.keys, then.printed)
+      expect probes.all(index => now.hold(probe(index)).mode() == then.hold(probe(index)).mode())
       code = programs[engine.running[victim].session].code
       coverage.rewinds_into_while += Int(is_inside_while(code, now.position))
     }
@@ -397,13 +498,22 @@ fn audit(seed: Int, edit coverage: Coverage) {
 test "every deadlock of a random run is found, and broken by the rules" {
   set_time_limit(120s)
   var coverage = Coverage {}
-  for seed in 0..1500 { audit(seed, edit coverage) }
+  for seed in 0..1500 { audit(seed, false, edit coverage) }
   Coverage { partial, downgrades, choices, queued, gave_way, several_at_once, .. } = coverage
   expect [partial, downgrades, choices, queued, gave_way, several_at_once].all(count => count > 0)
   expect coverage.rewinds_into_while > 20
   expect coverage.kept_locks > 20 and coverage.new_locks > 20
   expect coverage.overflows > 20 and coverage.divisions_by_zero > 20
   expect coverage.failed_with_waiters > 20 and coverage.failed_with_victims > 20
+}
+
+test "with loops over keys too, each sweep and each deadlock of a random run keeps to the rules" {
+  set_time_limit(120s)
+  var coverage = Coverage {}
+  for seed in 0..700 { audit(seed, true, edit coverage) }
+  expect coverage.gaps_contested > 20 and coverage.rewinds_within_tests > 20
+  expect coverage.sweeps_behind_writers > 20 and coverage.downgrades > 20
+  expect coverage.kept_locks > 20 and coverage.new_locks > 20 and coverage.failed_with_waiters > 20
 }
 
 // Returns a script in which the last wait of `hub` closes several circles at once. They have no

@@ -23,8 +23,13 @@ type Statement =
   | divide(variable: Int, other: Int)  // This divides by zero for one value in four.
   | store_huge(Place, variable: Int)   // This overflows as often, once it has its lock.
   | if_even(variable: Int, List<Statement>, List<Statement>)
+  | each_key(variable: Int, bounds: (Place, Place)?, is_exclusive: Bool, List<Statement>)
+  | keys_between(variable: Int, first: Int, last: Int, List<Statement>)  // the rest of that loop
   | commit
   | abort
+
+// Which statements a script may have. A session that fails ends early, and leaves less to deadlock.
+type Menu { can_fail: Bool, has_key_loops: Bool }
 
 // `pending` has the next statement last.
 type Session { pending: List<Statement>, variables: List<Int> = List.filled(variable_count, 0) }
@@ -39,11 +44,11 @@ pub type End = committed | aborted | overflowed | divided_by_zero
 
 pub data Serial { end: End = :committed, printed: List<Text> = [], touches_keys: Bool = false }
 
-pub fn generate(seed: Int) -> Model {
+pub fn generate(seed: Int, has_key_loops: Bool = false) -> Model {
   var rng = random.new(seed), model = Model { text: "" }
-  can_fail = rng.chance(0.5)  // A session that fails ends early, and leaves less to deadlock.
+  menu = Menu { can_fail: rng.chance(0.5), has_key_loops }
   for number in 0..2 + rng.below(9) {
-    body = random_block(edit rng, 0, can_fail)
+    body = random_block(edit rng, 0, menu)
     start = List.filled_by(variable_count, variable => Statement.set(variable, number + variable))
     model.text.add("session s{number} after {rng.below(3) * 10} {block_text(start + body)}\n")
     model.sessions["s{number}"] = Session { pending: (start + body).reversed() }
@@ -52,18 +57,32 @@ pub fn generate(seed: Int) -> Model {
   model
 }
 
-fn random_block(edit rng: random.Rng, depth: Int, can_fail: Bool) -> List<Statement> {
+fn random_block(edit rng: random.Rng, depth: Int, menu: Menu) -> List<Statement> {
   var block = List<Statement>()
   for _ in 0..rng.below(if depth == 0 { 20 } else { 5 }) {
     (variable, source) = (rng.below(data_variables), rng.below(variable_count))
     place: Place = if rng.chance(0.6) { :fixed(rng.below(key_count)) } else { :by_variable(source) }
-    if can_fail and rng.chance(0.1) {
+    if menu.can_fail and rng.chance(0.1) {
       block.push(
         if rng.chance(0.5) { :divide(variable, source) } else { :store_huge(place, source) }
       )
     }
 
     counter = data_variables + depth
+    if menu.has_key_loops and rng.chance(0.15) { block.push(:delete(place)) }
+    if menu.has_key_loops and depth < 2 and rng.chance(0.25) {
+      other = Place.fixed(rng.below(key_count + 2) - 1)
+      bounds: (Place, Place)? = match rng.below(3) {
+        0 => (place, other)
+        1 => (other, place)
+        else => none
+      }
+
+      is_exclusive = rng.chance(0.3)
+      block.push(:each_key(counter, bounds, is_exclusive, random_block(edit rng, depth + 1, menu)))
+      continue
+    }
+
     statement: Statement = match rng.below(if depth < 2 { 32 } else { 25 }) {
       0..=8 => :load(variable, place, rng.chance(0.2))
       9..=14 => :store(place, variable)
@@ -72,19 +91,16 @@ fn random_block(edit rng: random.Rng, depth: Int, can_fail: Bool) -> List<Statem
       20..=22 => :print(source)
       23 => :commit
       24 => if rng.chance(0.5) { :commit } else { :abort }
-      25..=27 => :repeat(counter, 1 + rng.below(4), random_block(edit rng, depth + 1, can_fail))
+      25..=27 => :repeat(counter, 1 + rng.below(4), random_block(edit rng, depth + 1, menu))
       28..=29 => {
         // How often it loops depends on the data, so it can differ after a rewind.
         block.push(:count_from(counter, variable))
-        :while_positive(
-          counter,
-          random_block(edit rng, depth + 1, can_fail) + [:count_down(counter)],
-        )
+        :while_positive(counter, random_block(edit rng, depth + 1, menu) + [:count_down(counter)])
       }
       else => :if_even(
         variable,
-        random_block(edit rng, depth + 1, can_fail),
-        random_block(edit rng, depth + 1, can_fail),
+        random_block(edit rng, depth + 1, menu),
+        random_block(edit rng, depth + 1, menu),
       )
     }
 
@@ -111,6 +127,16 @@ fn block_text(block: [Statement]) -> Text {
     :divide(v, other) => "v{v} = 1000 / (v{other} % 4)"
     :store_huge(place, v) => "write {place_text(place)} = ({huge} + v{v} % 4) - {huge}"
     :if_even(v, yes, no) => "if v{v} % 2 == 0 {block_text(yes)} else {block_text(no)}"
+    :each_key(v, bounds, is_exclusive, body) => {
+      range = if bounds is some((from, to)) {
+        "in {place_index(from)} to {place_index(to)}"
+      } else {
+        ""
+      }
+
+      "for v{v} {range} of k {if is_exclusive { "exclusive" } else { "" }} {block_text(body)}"
+    }
+    :keys_between(_, _, _, _) => panic("this is never drawn")
     :commit => "commit"
     :abort => "abort"
   })
@@ -118,10 +144,12 @@ fn block_text(block: [Statement]) -> Text {
   "\{\n{lines.join("\n")}\n}"
 }
 
-fn place_text(place: Place) -> Text {
+fn place_text(place: Place) -> Text { "k[{place_index(place)}]" }
+
+fn place_index(place: Place) -> Text {
   match place {
-    :fixed(index) => "k[{index}]"
-    :by_variable(v) => "k[v{v} % {key_count}]"
+    :fixed(index) => "{index}"
+    :by_variable(v) => "v{v} % {key_count}"
   }
 }
 
@@ -173,6 +201,18 @@ pub fn Model.run_transaction(edit self, name: Str) -> Serial {
       }
       :if_even(v, yes, no) => {
         session.pending.append(if variables[v] % 2 == 0 { yes.reversed() } else { no.reversed() })
+      }
+      :each_key(v, bounds, _, body) => {
+        (from, to) = bounds else (Place.fixed(Int.min_value()), Place.fixed(Int.max_value()))
+        session.pending.push(
+          :keys_between(v, index_of(from, variables), index_of(to, variables), body)
+        )
+      }
+      :keys_between(v, first, last, body) => {
+        if first <= last { serial.touches_keys = true }
+        variables[v] = values.keys().filter(index => first <= index <= last).min() else continue
+        session.pending.push(:keys_between(v, variables[v] + 1, last, body))
+        session.pending.append(body.reversed())
       }
       :commit => break
       :abort => return Serial { ..serial, end: :aborted }
