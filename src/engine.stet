@@ -3,7 +3,7 @@
 import random
 import ./deadlock { Member, Rewind, Wait, next_in }
 import ./expressions { Fault }
-import ./holds { Hold, Undo, hold_in }
+import ./holds { Hold, Holds, Undo, hold_in }
 import ./interpreter
 import ./key_index { KeyIndex }
 import ./keys { Change, Key, Values }
@@ -112,6 +112,23 @@ pub proof fn unfinished_writes_are_private(
   }
 
   locks.a_writer_is_alone(engine.locks, key, writer, other)
+}
+
+// The harm to rule out is a key that appears, changes or vanishes where a loop has already looked.
+pub proof fn nobody_else_writes_in_a_swept_stretch(
+  engine: Engine,
+  key: Key,
+  sweeper: TransactionId,
+  other: TransactionId,
+) {
+  spec swept = own_hold(engine.running, sweeper, key).span_mode
+  spec rival = own_hold(engine.running, other, key)
+  claim if other != sweeper and swept is not :unlocked {
+    rival.write is :unwritten and are_compatible(swept, rival.mode())
+  }
+
+  locks.a_writer_is_alone(engine.locks, key, other, sweeper)
+  locks.a_writer_is_alone(engine.locks, key, sweeper, other)
 }
 
 pub fn Engine.new(programs: [Program], settings: Settings, committed: Values) -> Engine {
@@ -268,21 +285,11 @@ fn Engine.record_ending(edit self, ended: Running, take outcome: Outcome) -> Eve
 // Removes a transaction, and wakes those that were only waiting for it.
 fn Engine.release(edit self, id: TransactionId) -> Running {
   proved require @has_turn(id)
-  claim every key: Key { @locks.mode(key, id) is :unlocked }
+  claim every key: Key { @locks.held_mode(key, id) is :unlocked }
   claim every victim: TransactionId { not is_in_state(@running, victim, :gave_way(id)) }
 
   ended = @running.swap_remove(id) else panic("only a running transaction has turns")
-  @locks.release_spans(id, ended.work.holds.spans)
-  for (span, mode) in ended.work.holds.spans.entries() {
-    for key in @locks.awaited_keys(span, mode) { @unlock(key, id) }
-  }
-
-  for key, _ in ended.work.holds.keys {
-    invariant every held: Key { _rest.has(held) or @locks.key_mode(held, id) is :unlocked }
-
-    @unlock(key, id)
-  }
-
+  @unlock_all(id, ended.work.holds)
   for at, victim in ended.victims {
     invariant every other: TransactionId {
       if is_in_state(@running, other, :gave_way(id)) { ended.victims[at..].has(other) }
@@ -295,8 +302,43 @@ fn Engine.release(edit self, id: TransactionId) -> Running {
   ended
 }
 
+fn Engine.unlock_all(edit self, ended: TransactionId, held: Holds) {
+  proved require @has_ended(ended)
+  proved require every key: Key { is_recorded(@locks, key, ended, hold_in(held, key)) }
+  claim every key: Key { is_recorded(@locks, key, ended, Hold {}) }
+  claim has_same_victims(old @running, @running)
+
+  @locks.release_spans(ended, held.spans)
+  awaited = held.spans.entries().flat_map(((span, mode)) => @locks.awaited_keys(span, mode))
+  for key in awaited {
+    invariant @has_ended(ended) and has_same_victims(old @running, @running)
+    invariant every other: Key { @locks.span_mode(other, ended) is :unlocked }
+    invariant every other: Key {
+      held.keys.has(other) or @locks.key_mode(other, ended) is :unlocked
+    }
+
+    @unlock(key, ended)
+  }
+
+  for key, _ in held.keys {
+    invariant @has_ended(ended) and has_same_victims(old @running, @running)
+    invariant every other: Key { @locks.span_mode(other, ended) is :unlocked }
+    invariant every other: Key {
+      _rest.has(other) or @locks.key_mode(other, ended) is :unlocked
+    }
+
+    @unlock(key, ended)
+  }
+}
+
 fn Engine.unlock(edit self, key: Key, ended: TransactionId) {
-  proved require Int(ended) < @transactions_begun and not @running.has(ended)
+  proved require @has_ended(ended)
+  claim @has_ended(ended) and has_same_victims(old @running, @running)
+  claim locks.has_same_spans(@locks, old @locks)
+  claim every other: Key {
+    @locks.key_mode(other, ended)
+      == if other == key { :unlocked } else { (old @locks).key_mode(other, ended) }
+  }
 
   @locks.weaken(key, ended, :unlocked)
   @grant(key)
@@ -442,6 +484,11 @@ fn Engine.is_circle(self, members: [TransactionId]) -> Bool {
 
 fn Engine.blockers_of(self, waiter: TransactionId) -> List<TransactionId> {
   claim every other, _ in @running { result.has(other) == waits_for(@running, waiter, other) }
+  claim if @running.get(waiter)?.state is some(:wants(key, :exclusive)) {
+    every other: TransactionId {
+      result.has(other) == (other != waiter and @locks.held_mode(key, other) is not :unlocked)
+    }
+  }
 
   match @running[waiter].state {
     :ready => []
@@ -546,6 +593,9 @@ fn Engine.break_circle(edit self, circle: [TransactionId], committed: Values) ->
   @totals.steps_lost_by_restarts += @restart_loss(victim.id, waits)
 
   @give_way(victim.id, rewind.savepoint, oldest, committed)
+  prove circle[place] != victim.id and waits_for(old @running, circle[place], victim.id)
+  prove not waits_for(@running, circle[place], victim.id)
+
   rewound = @running[victim.id]
   Deadlock {
     waits,

@@ -24,6 +24,16 @@ spec fn Engine.has_turn(self, id: TransactionId) -> Bool {
   is_in_state(@running, id, :ready) and not @ready.items().has(id)
 }
 
+spec fn Engine.has_ended(self, id: TransactionId) -> Bool {
+  Int(id) < @transactions_begun and not @running.has(id)
+}
+
+spec fn has_same_victims(before: Transactions, after: Transactions) -> Bool {
+  every id: TransactionId, elder: TransactionId {
+    is_in_state(after, id, :gave_way(elder)) == is_in_state(before, id, :gave_way(elder))
+  }
+}
+
 // Whether a transaction's work and state are as they were, unless it got the lock that it wanted.
 spec fn is_undisturbed(before: Transactions, after: Transactions, id: TransactionId) -> Bool {
   (some(was), some(now)) =
@@ -91,9 +101,9 @@ spec fn is_cheapest(
 
 // Whether a transaction is just as a savepoint recorded it, in its own work and in the lock table.
 spec fn Engine.is_back_at(self, id: TransactionId, point: Savepoint) -> Bool {
-  @running.get(id) is some(current)
-    and is_at(current.work, point)
-    and every key: Key { @locks.mode(key, id) == hold_in(point.holds, key).mode() }
+  @running.get(id) is some(current) and is_at(current.work, point) and every key: Key {
+    @locks.held_mode(key, id) == hold_in(point.holds, key).mode()
+  }
 }
 
 // Whether a member says truly what the next one after this position would lose.

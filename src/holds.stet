@@ -59,12 +59,24 @@ pub fn Holds.lacks_any(self, span: Span, mode: Mode) -> Bool {
   claim result == lacks_lock(self, span, mode)
 
   runs = @spans.runs(span)
-  for run in runs {
+  for at, run in runs {
+    invariant every key: Key {
+      if span.has_before(key, runs, at) { hold_in(self, key).mode().strength >= mode.strength }
+    }
+
     if (run.value else :unlocked).strength >= mode.strength { continue }
 
     // However wide the run is, this only passes keys that were locked one at a time.
-    for index in run.first..=run.last {
+    var index = run.first
+    loop {
+      invariant run.first <= index <= run.last
+      invariant every key: Key {
+        if span.has_below(key, index) { hold_in(self, key).mode().strength >= mode.strength }
+      }
+
       if @get(span.key(index)).key_mode.strength < mode.strength { return true }
+      if index == run.last { break }
+      index += 1
     }
   }
 
@@ -79,7 +91,16 @@ pub fn Holds.has_swept(self, span: Span, mode: Mode) -> Bool {
     }
   }
 
-  @spans.runs(span).all(run => (run.value else :unlocked).strength >= mode.strength)
+  runs = @spans.runs(span)
+  for at, run in runs {
+    invariant every key: Key {
+      if span.has_before(key, runs, at) { hold_in(self, key).span_mode.strength >= mode.strength }
+    }
+
+    if (run.value else :unlocked).strength < mode.strength { return false }
+  }
+
+  true
 }
 
 pub fn Holds.set_key(edit self, key: Key, hold: KeyHold, edit undo: Undo) {

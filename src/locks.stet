@@ -69,7 +69,7 @@ pub type LockTable {
 
 // Only keys of these shapes can be swept.
 pub fn LockTable.new(shapes: Shapes) -> LockTable {
-  claim every key: Key, owner: TransactionId { result.mode(key, owner) is :unlocked }
+  claim every key: Key, owner: TransactionId { result.held_mode(key, owner) is :unlocked }
   claim every key: Key, request: Request { not result.is_queued(key, request) }
 
   LockTable { asked: KeyIndex.new(shapes), asked_exclusively: KeyIndex.new(shapes) }
@@ -77,9 +77,13 @@ pub fn LockTable.new(shapes: Shapes) -> LockTable {
 
 // A transaction may have locked a key by itself, as part of a span, or both.
 pub fn LockTable.mode(self, key: Key, owner: TransactionId) -> Mode {
-  claim result == stronger(@key_mode(key, owner), @span_mode(key, owner))
+  claim result == @held_mode(key, owner)
 
   stronger(key_mode_in(@locks, key, owner), mode_of(@spans.get(key), owner))
+}
+
+pub spec fn LockTable.held_mode(self, key: Key, owner: TransactionId) -> Mode {
+  stronger(@key_mode(key, owner), @span_mode(key, owner))
 }
 
 pub spec fn LockTable.key_mode(self, key: Key, owner: TransactionId) -> Mode {
@@ -119,8 +123,8 @@ pub proof fn a_writer_is_alone(
   writer: TransactionId,
   other: TransactionId,
 ) {
-  claim if locks.mode(key, writer) is :exclusive and other != writer {
-    locks.mode(key, other) is :unlocked
+  claim if locks.held_mode(key, writer) is :exclusive and other != writer {
+    locks.held_mode(key, other) is :unlocked
   }
 }
 
@@ -201,7 +205,7 @@ pub fn LockTable.grant(edit self, key: Key) -> List<Request> {
 pub fn LockTable.conflicting_holders(self, key: Key, request: Request) -> List<TransactionId> {
   claim every other: TransactionId {
     result.has(other)
-      == (other != request.owner and not are_compatible(@mode(key, other), request.mode))
+      == (other != request.owner and not are_compatible(@held_mode(key, other), request.mode))
   }
 
   lock = @locks[key]

@@ -37,7 +37,7 @@ spec data LockStep { before: Holds, step: Size }
 type LockSteps = List<LockStep>
 
 // For a key and a mode, the step at which a transaction last began to keep others from that lock.
-spec fn blocking_since(locked_at: [LockStep], key: Key, wanted: Mode) -> Int {
+spec fn blocking_since(locked_at: [LockStep], key: Key, wanted: Mode) -> Size {
   opaque
 
   last = locked_at.last() else return 0
@@ -68,4 +68,24 @@ spec fn has_savepoint_near(savepoints: [Savepoint], step: Int, length: Int, limi
         is_short(step - savepoints[i - 1].steps, length, limit)
       }
     }
+}
+
+proof fn dropping_keeps_locks_near(
+  before: [Savepoint],
+  after: [Savepoint],
+  dropped: Int,
+  length: Int,
+  limit: Int,
+) {
+  require 1 <= dropped < before.size - 1 and after.size == before.size - 1 and limit > 0
+  require every i in 0..after.size {
+    after[i].steps == before[if i < dropped { i } else { i + 1 }].steps
+  }
+
+  require is_short(before[dropped + 1].steps - before[dropped - 1].steps, length, limit)
+  claim every step: Int {
+    if has_savepoint_near(before, step, length, limit) {
+      has_savepoint_near(after, step, length, limit)
+    }
+  }
 }

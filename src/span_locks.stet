@@ -1,20 +1,30 @@
 // The locks that a loop takes on every index that it passes, whether or not a key is there.
 part of locks
 
-// Readers are oldest first, so that neighbors with the same readers are stored as one.
-type SpanLock = shared(readers: List<TransactionId>) | exclusive(writer: TransactionId)
+type SpanLock = shared(readers: Readers) | exclusive(writer: TransactionId)
+
+// They're oldest first, so that neighbors with the same readers are stored as one. The bound is
+// that of the Map of running transactions, and shows that a list of blockers has room for them.
+type Readers = List<TransactionId> where it.size < 1 << 32
 
 // Whether a `read` of this key would have to wait: it lacks the lock, and somebody else has one
 // that conflicts, or it's a reader behind an older writer.
 pub spec fn LockTable.would_wait(self, key: Key, request: Request) -> Bool {
+  opaque
+
+  claim if result {
+    @span_mode(key, request.owner).strength < request.mode.strength
+  }
+
+  claim result or admits(@spans.value_of(key), request)
+
   @key_mode(key, request.owner).strength < request.mode.strength
     and @span_mode(key, request.owner).strength < request.mode.strength
     and any other: TransactionId { @holds_up(key, request, other) }
 }
 
 spec fn LockTable.holds_up(self, key: Key, request: Request, other: TransactionId) -> Bool {
-  held = stronger(@key_mode(key, other), @span_mode(key, other))
-  (other != request.owner and not are_compatible(held, request.mode))
+  (other != request.owner and not are_compatible(@held_mode(key, other), request.mode))
     or (request.mode is :shared
       and other < request.owner
       and @is_queued(key, Request { owner: other, mode: :exclusive }))
@@ -32,7 +42,7 @@ pub fn LockTable.sweep(edit self, span: Span, request: Request) -> Int? {
   }
 
   stop = @first_wait(span, request)
-  if span.below(stop) is some(passed) { @spans.update(passed, lock => strengthened(lock, request)) }
+  if span.below(stop) is some(passed) { strengthen(edit @spans, passed, request) }
   stop
 }
 
@@ -103,7 +113,17 @@ fn LockTable.first_wait(self, span: Span, request: Request) -> Int? {
 
 // Whether the lock on this single key, or its queue, would make a request wait.
 fn LockTable.is_barred(self, key: Key, request: Request) -> Bool {
+  claim if admits(@spans.value_of(key), request)
+      and @span_mode(key, request.owner).strength < request.mode.strength {
+    result == @would_wait(key, request)
+  }
+
   lock = @locks.get(key) else return false
+  prove every holder in lock.holders { @key_mode(key, holder) == lock.mode }
+  prove every waiter in lock.waiters {
+    @is_queued(key, Request { owner: waiter.owner, mode: waiter.mode })
+  }
+
   if lock.holders.has(request.owner) and lock.mode.strength >= request.mode.strength {
     return false
   }
@@ -126,6 +146,11 @@ fn admits(lock: SpanLock?, request: Request) -> Bool {
     other == request.owner or are_compatible(mode_of(lock, other), request.mode)
   }
 
+  prove if lock is some(:exclusive(writer)) { mode_of(lock, writer) is :exclusive }
+  prove if lock is some(:shared(readers)) {
+    every reader in readers { mode_of(lock, reader) is :shared }
+  }
+
   match lock {
     none => true
     some(:shared(readers)) =>
@@ -145,6 +170,30 @@ fn conflicting_sweepers(lock: SpanLock?, request: Request) -> List<TransactionId
       readers.filter(reader => reader != request.owner)
     some(:exclusive(writer)) if writer != request.owner => [writer]
     else => []
+  }
+}
+
+fn strengthen(edit swept: SpanMap<SpanLock>, span: Span, request: Request) {
+  proved require every key: Key {
+    if span.has(key) { admits(swept.value_of(key), request) }
+  }
+
+  claim every key: Key, owner: TransactionId {
+    had = mode_of((old swept).value_of(key), owner)
+    is_passed = owner == request.owner and span.has(key)
+    mode_of(swept.value_of(key), owner) == if is_passed { stronger(had, request.mode) } else { had }
+  }
+
+  runs = swept.runs(span)
+  for at, run in runs {
+    invariant every key: Key, owner: TransactionId {
+      had = mode_of((old swept).value_of(key), owner)
+      is_done = owner == request.owner and span.has_before(key, runs, at)
+      mode_of(swept.value_of(key), owner) == if is_done { stronger(had, request.mode) } else { had }
+    }
+
+    lock = strengthened(run.value, request)
+    swept.update(span.part(run), _ => lock)
   }
 }
 

@@ -380,7 +380,13 @@ fn Transaction.save(edit self) {
     printed: proof_only(@printed),
   })
 
-  if @savepoints.size - 1 > @savepoint_limit { forget(edit @savepoints, most_crowded(@savepoints)) }
+  if @savepoints.size - 1 > @savepoint_limit {
+    spec before = @savepoints
+    crowded = most_crowded(@savepoints)
+    prove is_short(gap_without(@savepoints, crowded), @furthest, @savepoint_limit)
+    forget(edit @savepoints, crowded)
+    proof dropping_keeps_locks_near(before, @savepoints, crowded, @furthest, @savepoint_limit)
+  }
 }
 
 // Removes a savepoint. The one before it takes over its undo records, and keeps its own, older
