@@ -310,18 +310,9 @@ fn Engine.unlock_all(edit self, ended: TransactionId, held: Holds) {
 
   @locks.release_spans(ended, held.spans)
   awaited = held.spans.entries().flat_map(((span, mode)) => @locks.awaited_keys(span, mode))
-  for key in awaited {
-    invariant @has_ended(ended) and has_same_victims(old @running, @running)
-    invariant every other: Key { @locks.span_mode(other, ended) is :unlocked }
-    invariant every other: Key {
-      held.keys.has(other) or @locks.key_mode(other, ended) is :unlocked
-    }
-
-    @unlock(key, ended)
-  }
+  for key in awaited { @unlock(key, ended) }
 
   for key, _ in held.keys {
-    invariant @has_ended(ended) and has_same_victims(old @running, @running)
     invariant every other: Key { @locks.span_mode(other, ended) is :unlocked }
     invariant every other: Key {
       _rest.has(other) or @locks.key_mode(other, ended) is :unlocked

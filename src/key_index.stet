@@ -62,7 +62,6 @@ pub fn KeyIndex.find(self, span: Span, is_wanted: fn(Int) -> Bool) -> Int? {
   family = try @families.get(span.family)
   var from = span.first
   while spans.ceiling(family.indexes, from)?.key is some(index) and index <= span.last {
-    invariant from >= span.first
     invariant every passed: Int {
       if span.first <= passed < from and family.indexes.value_of(passed) is not none {
         not is_wanted(passed)

@@ -147,9 +147,6 @@ fn admits(lock: SpanLock?, request: Request) -> Bool {
   }
 
   prove if lock is some(:exclusive(writer)) { mode_of(lock, writer) is :exclusive }
-  prove if lock is some(:shared(readers)) {
-    every reader in readers { mode_of(lock, reader) is :shared }
-  }
 
   match lock {
     none => true

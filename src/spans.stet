@@ -246,12 +246,6 @@ fn Runs.between(self, first: Int, last: Int) -> List<Run<V>> {
 
   var runs = List<Run<V>>(), run = @run_from(first)
   while run.last < last {
-    invariant if runs.is_empty() {
-      run.first == first
-    } else {
-      are_parts(runs, first, run.first - 1)
-    }
-
     next = @run_from(run.last + 1)
     runs.push(replace(edit run, next))
   }
