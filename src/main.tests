@@ -391,6 +391,29 @@ test "the body of a loop over keys can't set its variable" with scenarios {
   })
 }
 
+test "a loop over keys works with compare, any seed and any limit" with scenarios {
+  text = `
+    session teller { delete account[700]; for i in 1 to 9000 {} write account[600] = 1000 }
+    session fees { for n of account exclusive { read b = account[n]; write account[n] = b - 2 } }
+    `
+  with_tool(() => {
+    _ = run_command("run db setup")
+    compared = run_command("compare db - --savepoints 1000", input: text).stdout
+    expect compared.ends_with("lost 300 steps and full restarts lost 2,097: 1,797 steps saved\n")
+
+    options = "--savepoints {each(0, 1, 16)}{each("", " --seed 7")}"
+    expect run_command("run db - {options}", input: text).stdout
+      .contains(" 1 deadlock: 2 committed")
+    accounts = List.filled_by(1000, index => match index + 1 {
+      600 => "account[600] = 998\n"
+      700 => ""
+      number => "account[{number}] = 498\n"
+    })
+
+    expect run_command("show db").stdout == accounts.join("")
+  })
+}
+
 test "compare runs both ways from the saved data, and saves nothing" with scenarios {
   with_tool(() => {
     _ = run_command("run db setup")
