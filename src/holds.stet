@@ -9,7 +9,12 @@ pub type Write = unwritten | written(value: Int?)
 // What a transaction has of one key. It may have locked it by itself, as part of a span, or both.
 pub data Hold { key_mode: Mode = :unlocked, span_mode: Mode = :unlocked, write: Write = :unwritten }
 
-pub fn Hold.mode(self) -> Mode { stronger(@key_mode, @span_mode) }
+pub fn Hold.mode(self) -> Mode {
+  claim (result is :exclusive) == (@key_mode is :exclusive or @span_mode is :exclusive)
+  claim (result is :unlocked) == (@key_mode is :unlocked and @span_mode is :unlocked)
+
+  stronger(@key_mode, @span_mode)
+}
 
 // A write can't outlive its exclusive lock.
 pub spec fn Hold.is_protected(self) -> Bool { @write is :unwritten or @mode() is :exclusive }
