@@ -1,7 +1,9 @@
 # Notes
 
 ## Open questions about the spec
-None.
+- Does opening an existing log count as "creating" it, in the limit on waits for the disk? The log
+  syncs three times as it's opened, before the first step and whatever N is, as it always has. Rule 6
+  needs a run to build on what's really on the disk, so those syncs stay, and rule 14 leaves them out.
 
 ## Rules that must always hold
 1. A victim rewinds to its latest savepoint that frees the contested lock.
@@ -10,7 +12,8 @@ None.
 4. Nobody sees or overwrites unfinished work: the data and the printed lines are those of running
    the transactions one after another, in the order that they ended.
 5. No session waits, or is rewound, for ever.
-6. A commit that was reported survives a crash or a power cut, and no commit is ever half saved.
+6. A commit that was reported survives a crash or a power cut, and no commit is ever half saved. So
+   with `--group`, nothing is printed while any commit is waiting to be saved.
 7. Unless the limit is 0, each step that gains new or stronger locks gets one savepoint, before the
    first of them. A transaction never keeps more than the limit, and only a rewind drops one while
    there's room.
@@ -22,6 +25,10 @@ None.
 11. A loop over keys visits exactly those that it would if the transactions had run one after
     another, in the order that they ended.
 12. Nobody else can create, change or delete a key in the stretch that such a loop holds.
+13. A run that finishes prints the same lines in the same order, exits with the same code and leaves
+    the same data, whatever its `--group` is.
+14. Apart from opening, creating and compacting the log, a run with `--group N` waits for the disk at
+    most once for every N commits that write, and once more at its end.
 
 ## Other rules
 - A deadlock is one circle, and the oldest is spared in the circle that's being broken. So a victim
@@ -56,8 +63,13 @@ None.
   its last one. A loop over keys that found none has still locked its stretch.
 - One `run` at a time can use a database, and a second exits with 3. `show` and `compare` can read
   beside it, and may then see a commit that hasn't been reported yet. They start again if the log is
-  compacted as they read, and exit with 3 if that happens 100 times in a row.
-- If a commit can't be saved, the run stops there, and says whether that commit may have been kept.
+  compacted as they read, and exit with 3 if that happens 100 times in a row. They see none of a
+  group until it's written.
+- A commit counts toward its group if it has a write or a delete, even one that changes nothing.
+- `--group` is a 64-bit integer, like any other value. A larger one is a bad option.
+- If a group can't be saved, the run stops there, and says whether the group may have been kept. It
+  gives the session of the group's first commit, and the number of commits if there are several. The
+  lines that were waiting for that group are never printed.
 - A log that has lost its end looks like a crash, so the commits that were there are dropped, however
   many. Damage before its end, or to a compacted part, makes every command refuse the database.
 - In a folder with just one of the log's two files, whatever it holds, `show` and `compare` exit with
