@@ -3,30 +3,39 @@ import backoff
 import bytes { Bytes }
 import io
 import server/wal
-import ./keys { Change, Values }
+import ./keys { Change, Key, Values }
 
 const log_name = "commits"
 const log_files: List<Text> = ["{log_name}.0", "{log_name}.1"]
 const keys_per_checkpoint_record = 4096
 const max_load_attempts = 100
 
-// A commit is a single record of the log, so a crash keeps all of it or none.
+// A group of commits is a single record of the log, so a crash keeps all of it or none.
 data Record { changes: List<Change> }
 
 Record is Bytes { is_saved = true }
 
 claim every record: Record { bytes.try_decode<Record>(bytes.encode(record)) == record }
 
-pub unique type Store { pub readonly values: Values, log: wal.BlockingLog }
+// How many commits share a trip to the disk.
+pub type GroupSize = Int where it >= 1
+
+pub unique type Store {
+  pub readonly values: Values,  // including what the unsaved commits wrote
+  pub readonly unsaved_commits: Int = 0,
+  unsaved_keys: Set<Key> = Set(),  // that those commits wrote or deleted
+  group_size: GroupSize,
+  log: wal.BlockingLog,
+}
 
 // A folder has just one of the log's two files.
 pub data Incomplete { missing_file: Text }
 
 // Opens a database for writing, and creates it if it's missing. Only one process can have it open.
-pub fn open(folder: Path) -> Store {
+pub fn open(folder: Path, group_size: GroupSize = 1) -> Store {
   var values = Values()
   log = wal.open_blocking(folder, log_name, record => replay(edit values, record))
-  Store { values, log }
+  Store { values, group_size, log }
 }
 
 // Returns what a database holds, without changing or locking it. It starts again if a run compacts
@@ -67,21 +76,48 @@ fn may_have(folder: Path, name: Str) -> Bool {
   stat is not none
 }
 
-// Returns once the changes are on disk.
+// The changes are in `values` at once, but only on disk once `unsaved_commits` is 0. The commit
+// that fills a group saves all of it. If that fails, nothing changes.
 pub fn Store.commit(edit self, changes: [Change]) {
-  claim if succeeds and not changes.is_empty() {
-    any wal.BlockingLog.append(_, record) returned _ { record == encode(changes) }
+  claim if succeeds and not changes.is_empty() and @unsaved_commits == 0 {
+    any wal.BlockingLog.append(_, record) returned _ {
+      record == encode((old self).unsaved_changes() + changes)
+    }
   }
 
   claim wal.BlockingLog.append.calls.size <= 1
 
   if changes.is_empty() { return }
-  @log.append(encode(changes))
-  keys.apply(edit @values, changes)
+  if @unsaved_commits + 1 == @group_size {
+    @save_group(changes)
+  } else {
+    keys.apply(edit @values, changes)
+    for change in changes { @unsaved_keys.add(change.key) }
+    @unsaved_commits += 1
+  }
+}
+
+// Saves the commits of a group that isn't full, if there are any.
+pub fn Store.flush(edit self) {
+  if @unsaved_commits > 0 { @save_group([]) }
+}
+
+// Saves the unsaved commits together with one more. That's the only time when `values` can go into
+// a checkpoint, since it then has nothing that the log lacks.
+fn Store.save_group(edit self, last_changes: [Change]) {
+  @log.append(encode(@unsaved_changes() + last_changes))
+  keys.apply(edit @values, last_changes)
+  @unsaved_keys = Set()
+  @unsaved_commits = 0
   @log.checkpoint_if_due(put => dump(@values, put))
 }
 
-fn encode(changes: [Change]) -> List<u8> { bytes.encode(Record { changes }) }
+// A key is saved once, however many of a group's commits wrote it.
+fn Store.unsaved_changes(self) -> List<Change> {
+  @unsaved_keys.map(key => Change { key, value: @values.get(key) })
+}
+
+fn encode(take changes: List<Change>) -> List<u8> { bytes.encode(Record { changes }) }
 
 // Returns false if the bytes aren't a record.
 fn replay(edit values: Values, encoded: [u8]) -> Bool {
@@ -95,7 +131,7 @@ fn dump(values: Values, put: fn([u8])) {
   for key, value in values {
     batch.push(Change { key, value })
     if batch.size == keys_per_checkpoint_record {
-      put(encode(batch))
+      put(encode(copy batch))
       batch.clear()
     }
   }

@@ -114,3 +114,46 @@ test "a reader tries 100 times, and then gives up" {
   for _ in 0..100 { Disk.read_at.answer_next(:failed(:busy)) }
   expect load("db") fails error.Error { cause: :busy, .. }
 }
+
+// With only three keys, a group often writes and deletes the same one.
+type Slot = Int where 0 <= it <= 2
+type SmallGroup = Int where 1 <= it <= 4
+
+test "the disk has the commits of each full group, and a flush saves the rest" (
+  commits: List<List<(Slot, Int?)>>,
+  group_size: SmallGroup,
+  has_checkpoints: Bool,
+) {
+  var store = open("db", group_size)
+  if has_checkpoints { store.log.set_checkpoint_size(1) }
+  var latest = Values(), on_disk = Values(), writers = 0
+  for writes in commits {
+    changes = writes.map(((slot, value)) => Change { key: item(slot), value })
+    store.commit(changes)
+    keys.apply(edit latest, changes)
+    writers += Int(not writes.is_empty())
+    if writers % group_size == 0 { on_disk = latest }
+    expect store.values == latest and store.unsaved_commits == writers % group_size
+    expect load("db") == on_disk
+  }
+
+  store.flush()
+  Disk.restart(0)
+  expect load("db") == latest and store.unsaved_commits == 0
+}
+
+test "a group saves a key once, however often it was written" {
+  var store = open("db", 5000)
+  for value in 0..1000 { store.commit([Change { key: item(0), value }]) }
+  expect store.unsaved_changes() == [Change { key: item(0), value: 999 }]
+}
+
+test "a group that doesn't fit on the disk saves none of its commits" {
+  var store = open("db", 2)
+  store.commit([first_change])
+  Fs.free_bytes = 0
+  changes = List.filled_by(20_000, index => Change { key: item(index), value: index })
+  expect store.commit(changes) fails _
+  expect store.values == Map.of_pairs([(item(0), -1)]) and store.unsaved_commits == 1
+  expect load("db").is_empty()
+}
