@@ -5,13 +5,14 @@ import io
 import system
 import ./engine { Ending, Engine, Settings }
 import ./keys { Values }
+import ./outbox { Outbox }
 import ./report
 import ./script { Program }
-import ./store { Store }
+import ./store { GroupSize, Store }
 
 // Runs interleaved transactions, and breaks their deadlocks by rewinding one just enough.
 type Command =
-  | run(database: cli.File, script: cli.FileOrDash, Options, Output)  // run a script
+  | run(database: cli.File, script: cli.FileOrDash, Options, Saving, Output)  // run a script
   | compare(database: cli.File, script: cli.FileOrDash, Options)  // try it against full restarts
   | show(database: cli.File)  // print every key and its value
 
@@ -20,12 +21,17 @@ data Options {
   seed: Int?,             // interleave at random, and not in turn
 }
 
+data Saving {
+  group: GroupSize = 1,  // save N commits at a time, and only then report them
+}
+
 data Output {
   quiet: Bool,  // don't list the commits, aborts and deadlocks
 }
 
 Command is cli.Cli
 Options is cli.Cli
+Saving is cli.Cli
 Output is cli.Cli { quiet as "-q --quiet" }
 
 const session_failed: u8 = 1
@@ -72,36 +78,72 @@ fn load(database: cli.File) -> Values {
   }
 }
 
-fn run(database: cli.File, programs: [Program], settings: Settings, is_quiet: Bool) -> u8 {
-  var saved = store.open(database.path()) catch e { fail database_stop(database, e) }
+fn run(
+  database: cli.File,
+  programs: [Program],
+  settings: Settings,
+  group_size: GroupSize,
+  is_quiet: Bool,
+) -> u8 {
+  var saved = store.open(database.path(), group_size) catch e { fail database_stop(database, e) }
   var sessions = Engine.new(programs, settings, saved.values)
+  var outbox = Outbox.new()
+  var first_unsaved = ""  // The session whose commit began the group.
   while not sessions.is_finished() {
     for event in sessions.turn(saved.values) {
       match event {
-        :deadlock(broken) => if not is_quiet { print_lines(report.deadlock_lines(broken)) }
-        :ended(ending) => conclude(edit saved, ending, is_quiet) catch e {
-          var stop = database_stop(database, e)
-          verdict = if e.had_no_effect() { "wasn't saved" } else { "may not have been saved" }
-          stop.message.add(". The commit of {ending.session} {verdict}")
-          fail stop
+        :deadlock(broken) => if not is_quiet {
+          for line in report.deadlock_lines(broken) { outbox.add(line, saved) }
+        }
+        :ended(ending) => {
+          if saved.unsaved_commits == 0 { first_unsaved = ending.session }
+          conclude(edit saved, edit outbox, ending, is_quiet) catch e {
+            fail unsaved_stop(database, e, first_unsaved, saved.unsaved_commits + 1)
+          }
         }
       }
     }
   }
 
-  print_lines(report.summary_lines(sessions.totals))
+  saved.flush() catch e {
+    fail unsaved_stop(database, e, first_unsaved, saved.unsaved_commits)
+  }
+
+  for line in report.summary_lines(sessions.totals) { outbox.add(line, saved) }
   if sessions.totals.failures > 0 { session_failed } else { 0 }
 }
 
-// Saves a transaction if it committed, and only then tells the user about it.
-fn conclude(edit saved: Store, ending: Ending, is_quiet: Bool) {
+fn unsaved_stop(
+  database: cli.File,
+  failure: error.Error,
+  first_session: Str,
+  commits: Int,
+) -> Stop {
+  group = if commits == 1 {
+    "The commit of {first_session}"
+  } else {
+    "The group of {commits.with_commas()} commits that {first_session} began"
+  }
+
+  verdict = if failure.had_no_effect() { "wasn't saved" } else { "may not have been saved" }
+  var stop = database_stop(database, failure)
+  stop.message.add(". {group} {verdict}")
+  stop
+}
+
+// Gives a transaction to the store if it committed, and tells the user about it once it's saved.
+fn conclude(edit saved: Store, edit outbox: Outbox, ending: Ending, is_quiet: Bool) {
   claim before Console.print(_) {
     if ending.outcome is :committed(writes) { Store.commit(changes: writes) returned _ }
   }
 
   if ending.outcome is :committed(changes) { saved.commit(changes) }
-  for line in ending.printed { Console.print("{ending.session}: {line}") }
-  if not is_quiet or ending.outcome is :failed(_, _) { Console.print(report.ending_line(ending)) }
+  for line in ending.printed { outbox.add("{ending.session}: {line}", saved) }
+  if not is_quiet or ending.outcome is :failed(_, _) {
+    outbox.add(report.ending_line(ending), saved)
+  }
+
+  outbox.print_if_saved(saved)
   _ = Stdout.flush()
 }
 
@@ -130,8 +172,8 @@ fn main() -> u8 {
   command = cli.read<Command>("rewind") catch e { return cli.report(e) }
   {
     match command {
-      :run(database, file, options, output) => {
-        run(database, read_script(file), options.settings(), output.quiet)
+      :run(database, file, options, saving, output) => {
+        run(database, read_script(file), options.settings(), saving.group, output.quiet)
       }
       :compare(database, file, options) => compare(database, read_script(file), options.settings())
       :show(database) => show(database)
