@@ -623,8 +623,8 @@ const counting = `
 
 // Runs a script under faults. Each of its three commits adds 1 to x and to y, which begin at 0.
 // `others` is what `show` prints above those.
-fn check_three_commits(text: Str, others: Str) {
-  result = simulate(() => run_command("run db -", input: text))
+fn check_three_commits(text: Str, others: Str, group_size: Int = 1) {
+  result = simulate(() => run_command("run db - --group {group_size}", input: text))
   reported = result.stdout.lines().count(line => line.contains(" writes after "))
   expect result.exit_code != 0 or reported == 3
 
@@ -633,10 +633,11 @@ fn check_three_commits(text: Str, others: Str) {
   power_loss()
   shown = run_command("show db")
 
-  // The commit that was under way may have been saved, unless the tool said that it wasn't.
+  // The group that was under way may have been saved, unless the tool said that it wasn't.
   is_in_doubt = result.exit_code != 0 and not result.stderr.contains("wasn't saved")
+  with_next = min(reported + group_size, 3)
   expect shown == printed("{others}x = {reported}\ny = {reported}\nz = 1")
-    or (is_in_doubt and shown == printed("{others}x = {reported + 1}\ny = {reported + 1}\nz = 1"))
+    or (is_in_doubt and shown == printed("{others}x = {with_next}\ny = {with_next}\nz = 1"))
 }
 
 test "whatever fails, each commit that was reported is kept" with scenarios {
@@ -646,9 +647,81 @@ test "whatever fails, each commit that was reported is kept" with scenarios {
   })
 }
 
+test "whatever fails, each group that was reported is kept, and none is half saved" with scenarios {
+  with_tool(() => {
+    _ = run_command("run db -", input: "session a \{ write x = 0; write y = 0 }")
+    check_three_commits(counting, "", group_size: each(2, 1000))
+  })
+}
+
+fn count_syncs(arguments: Str, input: Str) -> Int {
+  plenty = 1000
+  main_host().edit_disk(disk => { disk.syncs_before_failure = plenty })
+  expect run_command(arguments, input).exit_code == 0
+  left = main_host().edit_disk(disk => disk.syncs_before_failure) else panic("it was set above")
+  plenty - left
+}
+
+test "a run syncs once for each group of commits that write, and once for the rest" with scenarios {
+  // Twelve commits write or delete. As many only read, and as many are aborted.
+  text = `
+    session a { for i in 1 to 7 { write a[i] = i; commit; read n = a[i]; commit } }
+    session b { for i in 1 to 5 { delete b[i]; commit; print i; commit } }
+    session c { for i in 1 to 12 { write c = i; abort } }
+    `
+  with_tool(() => {
+    opening = count_syncs("run db -", "")
+    (option, syncs) = each(
+      ("", 12),
+      (" --group 1", 12),
+      (" --group 4", 3),
+      (" --group 5", 3),
+      (" --group 11", 2),
+      (" --group 12", 1),
+      (" --group 13", 1),
+    )
+    expect count_syncs("run db -{option}", text) == opening + syncs
+    expect count_syncs("run db -{option}", "session a \{ read n = c }") == opening
+  })
+}
+
+// The fourth commit is too large for the disk.
+test "if a group can't be saved, the run names it, and prints nothing from its start on"
+    with scenarios {
+  text = """
+    session a \{ write k = 1; commit; write k = 2 }
+    session b after 100 \{ write k = 3; commit; print 0; abort }
+    session c after 200 \{ read n = k; print n; commit; write k = 4; {padding(100_000)} }
+    """
+  lines = [
+    "a committed 1 write after 2 steps",
+    "a committed 1 write after 1 step",
+    "b committed 1 write after 2 steps",
+    "b: 0",
+    "b aborted after 2 steps",
+    "c: 3",
+    "c committed 0 writes after 3 steps",
+  ]
+  with_tool(() => {
+    main_host().edit_disk(disk => { disk.free_bytes = 50_000 })
+    (group_size, unsaved, line_count, shown) = each(
+      (1, "The commit of c", 7, "k = 3\n"),
+      (2, "The group of 2 commits that b began", 2, "k = 2\n"),
+      (3, "The commit of c", 7, "k = 3\n"),
+      (4, "The group of 4 commits that a began", 0, ""),
+      (5, "The group of 4 commits that a began", 0, ""),
+    )
+    result = run_command("run db - --group {group_size}", input: text)
+    expect result.exit_code == 3 and result.stderr.ends_with(". {unsaved} wasn't saved\n")
+    expect result.stdout.lines() == lines[..line_count]
+    expect run_command("show db").stdout == shown
+  })
+}
+
 table Concurrent | arguments: Str {
   add            | "run db add"
   double         | "run db double"
+  add_in_group   | "run db add --group 2"
   show           | "show db"
 }
 
@@ -851,4 +924,11 @@ test "whatever fails in a compaction, the commits around it are kept" with scena
   add = "read n = x; write x = n + 1; read n = y; write y = n + 1"
   text = "session a \{ {add}; commit; {add}; {padding(2000)}; commit; {add} }"
   with_compaction_near(() => check_three_commits(text, "kept = 7\n"))
+}
+
+test "whatever fails in a compaction, the groups around it are kept" with scenarios {
+  // The first commit is large enough to compact, but that has to wait until its group is saved.
+  add = "read n = x; write x = n + 1; read n = y; write y = n + 1"
+  text = "session a \{ {add}; {padding(2000)}; commit; {add}; commit; {add} }"
+  with_compaction_near(() => check_three_commits(text, "kept = 7\n", group_size: 2))
 }
