@@ -85,6 +85,10 @@ fn run(
   group_size: GroupSize,
   is_quiet: Bool,
 ) -> u8 {
+  claim never uses Console except [Outbox.print_if_saved]
+  claim if succeeds { Store.flush returned _ }
+  claim Store.flush.calls.size <= 1
+
   var saved = store.open(database.path(), group_size) catch e { fail database_stop(database, e) }
   var sessions = Engine.new(programs, settings, saved.values)
   var outbox = Outbox.new()
@@ -136,6 +140,8 @@ fn conclude(edit saved: Store, edit outbox: Outbox, ending: Ending, is_quiet: Bo
   claim before Console.print(_) {
     if ending.outcome is :committed(writes) { Store.commit(changes: writes) returned _ }
   }
+
+  claim if saved.unsaved_commits > 0 { Console.print never called }
 
   if ending.outcome is :committed(changes) { saved.commit(changes) }
   for line in ending.printed { outbox.add("{ending.session}: {line}", saved) }

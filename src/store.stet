@@ -27,6 +27,9 @@ pub unique type Store {
   group_size: GroupSize,
   log: wal.BlockingLog,
 }
+  claim 0 <= @unsaved_commits < @group_size
+  claim if @unsaved_commits == 0 { @unsaved_keys.is_empty() }
+  claim every method { @group_size == old @group_size }
 
 // A folder has just one of the log's two files.
 pub data Incomplete { missing_file: Text }
@@ -79,13 +82,27 @@ fn may_have(folder: Path, name: Str) -> Bool {
 // The changes are in `values` at once, but only on disk once `unsaved_commits` is 0. The commit
 // that fills a group saves all of it. If that fails, nothing changes.
 pub fn Store.commit(edit self, changes: [Change]) {
-  claim if succeeds and not changes.is_empty() and @unsaved_commits == 0 {
-    any wal.BlockingLog.append(_, record) returned _ {
-      record == encode((old self).unsaved_changes() + changes)
-    }
+  spec fills_group = not changes.is_empty() and old @unsaved_commits + 1 == old @group_size
+  claim if succeeds and fills_group {
+    @unsaved_commits == 0 and has_appended((old self).unsaved_changes() + changes)
   }
 
   claim wal.BlockingLog.append.calls.size <= 1
+
+  // Any other commit stays off the disk, and only counts if it has changes.
+  claim if not fills_group {
+    succeeds
+      and wal.BlockingLog.append never called
+      and @unsaved_commits == old @unsaved_commits + Int(not changes.is_empty())
+  }
+
+  // The harm to rule out is a write that its group forgets.
+  claim if not fills_group {
+    every key: Key {
+      @unsaved_keys.has(key)
+        == ((old @unsaved_keys).has(key) or any change in changes { change.key == key })
+    }
+  }
 
   if changes.is_empty() { return }
   if @unsaved_commits + 1 == @group_size {
@@ -99,12 +116,18 @@ pub fn Store.commit(edit self, changes: [Change]) {
 
 // Saves the commits of a group that isn't full, if there are any.
 pub fn Store.flush(edit self) {
+  claim if succeeds { @unsaved_commits == 0 }
+  claim if succeeds and old @unsaved_commits > 0 { has_appended((old self).unsaved_changes()) }
+  claim wal.BlockingLog.append.calls.size <= Int(old @unsaved_commits > 0)
+
   if @unsaved_commits > 0 { @save_group([]) }
 }
 
 // Saves the unsaved commits together with one more. That's the only time when `values` can go into
 // a checkpoint, since it then has nothing that the log lacks.
 fn Store.save_group(edit self, last_changes: [Change]) {
+  claim before wal.BlockingLog.checkpoint_if_due(_) { wal.BlockingLog.append returned _ }
+
   @log.append(encode(@unsaved_changes() + last_changes))
   keys.apply(edit @values, last_changes)
   @unsaved_keys = Set()
@@ -114,7 +137,16 @@ fn Store.save_group(edit self, last_changes: [Change]) {
 
 // A key is saved once, however many of a group's commits wrote it.
 fn Store.unsaved_changes(self) -> List<Change> {
+  claim every key in @unsaved_keys { result.has(Change { key, value: @values.get(key) }) }
+  claim every change in result {
+    @unsaved_keys.has(change.key) and change.value == @values.get(change.key)
+  }
+
   @unsaved_keys.map(key => Change { key, value: @values.get(key) })
+}
+
+spec fn has_appended(changes: [Change]) -> Bool {
+  any wal.BlockingLog.append(_, record) returned _ { record == encode(changes) }
 }
 
 fn encode(take changes: List<Change>) -> List<u8> { bytes.encode(Record { changes }) }
