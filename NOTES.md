@@ -1,9 +1,7 @@
 # Notes
 
 ## Open questions about the spec
-- Does opening an existing log count as "creating" it, in the limit on waits for the disk? The log
-  syncs three times as it's opened, before the first step and whatever N is, as it always has. Rule 6
-  needs a run to build on what's really on the disk, so those syncs stay, and rule 14 leaves them out.
+None.
 
 ## Rules that must always hold
 1. A victim rewinds to its latest savepoint that frees the contested lock.
@@ -11,7 +9,8 @@
 3. The oldest transaction in a deadlock is never the victim. Of the others, the cheapest is.
 4. Nobody sees or overwrites unfinished work: the data and the printed lines are those of running
    the transactions one after another, in the order that they ended.
-5. No session waits, or is rewound, for ever.
+5. No session waits, or is rewound, for ever, supposing that each transaction would end if it ran
+   alone. One that polls a key without a `commit` keeps its lock, so the key's writer never gets in.
 6. A commit that was reported survives a crash or a power cut, and no commit is ever half saved. So
    with `--group`, nothing is printed while any commit is waiting to be saved.
 7. Unless the limit is 0, each step that gains new or stronger locks gets one savepoint, before the
