@@ -122,6 +122,35 @@ test "a bad script or option runs nothing, and makes no database" with scenarios
   })
 }
 
+test "a lone carriage return ends a comment, and counts as a line" with scenarios {
+  opening = "# Opens two accounts.\rsession open \{\r  write account[1] = 100 # the first\r"
+    + "  write account[2] = 50\r}\r"
+  transfer = "session move \{\r\n  read a = account[1]; read b = account[2]\n"
+    + "  write account[1] = a - 30 # out\r  write account[2] = b + 30 # in\r\n  commit\n\r"
+    + "  read b = account[2]; print \"has\", b; commit\r  print b / 0\n}\n"
+  with_tool(() => {
+    expect run_command("run db -", input: opening) == printed(`
+      open committed 2 writes after 2 steps
+      2 steps, 0 deadlocks: 1 committed, 0 aborted, 0 failed
+      `)
+    expect run_command("run db -", input: transfer) == CommandResult {
+      exit_code: 1,
+      stdout: `
+        move committed 2 writes after 5 steps
+        move: has 80
+        move committed 0 writes after 3 steps
+        move failed at line 8: division by zero
+        8 steps, 0 deadlocks: 2 committed, 0 aborted, 1 failed
+
+        `,
+    }
+
+    expect run_command("run db -", input: "# A value is missing.\rsession a \{\r\n  write k =\r}\r")
+      == refused(2, "-:4:1: expected a value")
+    expect run_command("show db") == printed("account[1] = 70\naccount[2] = 80")
+  })
+}
+
 test "a loop whose body sets its variable is a mistake, and nothing runs" with scenarios {
   with_tool(() => {
     write_file(
