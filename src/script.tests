@@ -79,3 +79,38 @@ test "a loop over keys needs a key, and both bounds or neither" {
   expect mistake("session a \{ for n in 1 to 2 \{ for n of k \{} } }")
     == "1:35: `n` is the variable of the loop on line 1"
 }
+
+table LineEnd | text: Str {
+  lf          | "\n"
+  cr_lf       | "\r\n"
+  cr          | "\r"
+}
+
+// The code has each statement's line, and a mistake has its line and column.
+fn compiled(text: Str) -> (List<Program>, Text) {
+  (parse(text) catch _ { [] }, mistake(text))
+}
+
+// The script is cut into lines after drawn words, and may lack a word, which is mostly a mistake.
+test "a script compiles the same whatever its line ends and comments are" (
+  breaks: List<(LineEnd, Bool)?>,
+  missing: u8,
+) {
+  var plain = "", mixed = ""
+  for at, word in every_statement.replace("# a comment", "").replace("x is", "x").words().list() {
+    if at == missing { continue }
+    plain.add("{word} ")
+    mixed.add("{word} ")
+    some(some((line_end, has_comment))) = breaks.get(at % (breaks.size + 1)) else continue
+    plain.add("\n")
+    mixed.add("{if has_comment { "# commit" } else { "" }}{line_end.text}")
+  }
+
+  expect compiled(mixed) == compiled(plain)
+}
+
+test "each kind of line end counts once, and ends a quote" {
+  end = each(LineEnd.all).text
+  expect mistake("{end}{end}#{end}{end} x") == "5:2: expected `session`"
+  expect mistake("session a \{{end}print \"a{end}\" }") == "2:9: expected a closing quote"
+}
