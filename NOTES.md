@@ -28,6 +28,7 @@ None.
     the same data, whatever its `--group` is.
 14. Apart from opening, creating and compacting the log, a run with `--group N` waits for the disk at
     most once for every N commits that write, and once more at its end.
+15. A script does the same, and reports the same lines and columns, whichever line ends it has.
 
 ## Other rules
 - A deadlock is one circle, and the oldest is spared in the circle that's being broken. So a victim

@@ -50,11 +50,13 @@ spec fn keeps_loop_variables(code: [Instruction]) -> Bool {
   }
 }
 
-pub fn parse(text: Str) -> List<Program> {
+pub fn parse(source: Str) -> List<Program> {
   claim if succeeds {
     every program in result { keeps_loop_variables(program.code) }
   }
 
+  // The scanner only ends a comment, or counts a line, at LF.
+  text = source.replace("\r\n", "\n").replace("\r", "\n")
   var input = syntax.new_scanner(text), programs = List<Program>(), names = Set<Text>()
   lines = scan.LineIndex.new(text)
   while input.skip_to_token() is not none {
