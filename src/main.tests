@@ -375,6 +375,36 @@ test "two sessions can't both book a stretch that they found empty" with scenari
   })
 }
 
+test "a victim keeps the separate stretches that it locked before its savepoint" with scenarios {
+  text = `
+    session elder { write total = 0; for i in 1 to 30 {} write booking[31] = 7 }
+    session books {
+      for d in 1 to 4 {
+        taken = 0
+        for t in d*10 to d*10+3 of booking { taken = 1 }
+        if not taken { write booking[d*10+2] = 1 }
+      }
+      read x = total
+      for t of booking { print t }
+    }
+    `
+  with_tool(() => {
+    expect run_command("run db -", input: text) == printed(`
+      deadlock: elder waits for books on booking[31], books waits for elder on total
+        elder is the oldest
+        books rewinds to line 5, and loses 9 of 21 steps
+      elder committed 2 writes after 33 steps
+      books: 12
+      books: 22
+      books: 31
+      books: 42
+      books committed 3 writes after 32 steps
+      74 steps, 1 deadlock: 2 committed, 0 aborted, 0 failed
+      rewinds lost 9 steps where restarting the same victims would have lost 21: 12 steps saved
+      `)
+  })
+}
+
 test "a victim that's waiting within a test loses no steps" with scenarios {
   text = `
     session setup { write k[10] = 1; write k[20] = 1; write k[90] = 1 }

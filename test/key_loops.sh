@@ -2,11 +2,14 @@
 # Runs large loops over keys through the built program, $PROGRAM. It starts in an empty folder.
 set -eu
 
-# Runs a script, and checks that it prints this text. Each takes seconds, and would take hours if
-# its time went by the gaps, or by the square of the keys.
+# Runs a script with any options, and checks that it prints this line. Each takes seconds, and would
+# take minutes or hours if its time went by the gaps, or by the square of the keys.
 check() {
-  timeout 120 "$PROGRAM" run "$1" - --quiet > out || { echo "too slow, or failed: $2"; exit 1; }
-  grep -qxF -- "$2" out || { echo "expected '$2', but got: $(tail -n 5 out)"; exit 1; }
+  database=$1 line=$2
+  shift 2
+  timeout 120 "$PROGRAM" run "$database" - --quiet "$@" > out ||
+    { echo "too slow, or failed: $line $*"; exit 1; }
+  grep -qxF -- "$line" out || { echo "expected '$line', but got: $(tail -n 5 out)"; exit 1; }
 }
 
 # Prints how many keys a database has, and their sum.
@@ -62,3 +65,15 @@ check jobs 'poller: 100000' <<'END'
 session reader { for i in 1 to 100000 { read x = job[i] } for i in 1 to 1000000 {} }
 session poller after 200000 { for i in 1 to 100000 { for n of job {} commit } print i }
 END
+
+# Nor by the separate stretches that it has locked before, whatever its limit on savepoints is.
+for limit in 0 1 16; do
+  check "diary$limit" '1,000,001 steps, 0 deadlocks: 1 committed, 0 aborted, 0 failed' \
+    --savepoints "$limit" <<'END'
+session s { for d in 1 to 200000 {
+  taken = 0
+  for t in d*10000+900 to d*10000+1000 of booking { taken = 1 }
+  if not taken { write booking[d*10000+930] = 1 }
+} }
+END
+done
