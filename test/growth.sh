@@ -1,0 +1,35 @@
+#!/bin/sh
+# Checks that twice the job takes about twice as long, for jobs of many shapes. The built program is
+# $PROGRAM, and this starts in an empty folder.
+set -eu
+
+status=0
+
+# Takes a job's name, a size and any options, and reads awk statements that print its script for a
+# size n. The job is run at that size and at 16 times it, which may take 48 times the processor's time
+# and a second more. Time that grew with the square would be 256 times as long.
+grows() {
+  name=$1 size=$2
+  shift 2
+  job=$(cat)
+  awk -v n="$size" "BEGIN { $job }" > small
+  awk -v n="$((size * 16))" "BEGIN { $job }" > large
+  rm -rf small.db large.db
+  ("$PROGRAM" run small.db small --quiet --group 500 "$@" > out 2>&1; times > used)
+  limit=$(awk -F '[ms ]+' 'END { print int(48 * (60 * ($1 + $3) + $2 + $4)) + 2 }' used)
+  (ulimit -t "$limit"; "$PROGRAM" run large.db large --quiet --group 500 "$@" > out 2>&1) ||
+    { echo "$name${1:+ with $*}: failed, or took over $limit s"; status=1; }
+}
+
+for limit in 1 16; do
+  grows 'separate stretches' 5000 --savepoints "$limit" <<'END'
+print "session s { for d in 1 to " n " { for t in d * 10 to d * 10 + 5 of slot {} } }"
+END
+done
+
+grows "commits beside another's stretches" 2000 <<'END'
+print "session audit { for d in 1 to " n " { for t in d * 10 to d * 10 + 5 of slot {} } }"
+print "session clerk { for d in 1 to " n " { for t in 0 to 5 of slot {} commit } }"
+END
+
+exit $status
