@@ -193,7 +193,8 @@ pub fn SpanMap.update_from<V: Equal + Copy + Owned, W: Equal + Copy + Owned>(
   }
 }
 
-// Changes the value of each key that has one in the other map.
+// Changes the value of each key that has one in the other map. It looks at no other part of this
+// one, which may be far larger.
 pub fn SpanMap.merge<V: Equal + Copy + Owned, W: Equal + Copy + Owned>(
   edit self,
   other: SpanMap<W>,
@@ -212,9 +213,19 @@ pub fn SpanMap.merge<V: Equal + Copy + Owned, W: Equal + Copy + Owned>(
         == if is_done and other.value_of(key) is some(theirs) { change(own, theirs) } else { own }
     }
 
-    @update_from(Span.whole(family), other, (own, value) => {
-      if value is some(theirs) { change(own, theirs) } else { own }
-    })
+    spec before = self
+    span = Span.whole(family)
+    runs = other.runs(span)
+    for at, run in runs {
+      invariant every key: Key {
+        own = before.value_of(key)
+        is_done = span.has_before(key, runs, at)
+        @value_of(key)
+          == if is_done and other.value_of(key) is some(theirs) { change(own, theirs) } else { own }
+      }
+
+      if run.value is some(theirs) { @update(span.part(run), own => change(own, theirs)) }
+    }
   }
 }
 
