@@ -405,6 +405,33 @@ test "a victim keeps the separate stretches that it locked before its savepoint"
   })
 }
 
+test "a victim goes back into an earlier loop, with that loop's bounds and indexes" with scenarios {
+  text = `
+    session open { for i in 1 to 3 { for d in 1 to 3 { write entry[i][d] = d } } }
+    session elder after 100 { write log = 1; for i in 1 to 20 {} read e = entry[2][2]; print e }
+    session purge after 100 {
+      for d of entry[1] exclusive { delete entry[1][d] }
+      for d in 1 to 2 of entry[2] exclusive { delete entry[2][d] }
+      for d of entry[3] exclusive { read x = log; delete entry[3][d] }
+      for i in 1 to 3 { for d of entry[i] { print i, d } }
+    }
+    `
+  with_tool(() => {
+    expect run_command("run db -", input: text) == printed(`
+      open committed 9 writes after 25 steps
+      deadlock: elder waits for purge on entry[2][2], purge waits for elder on log
+        elder is the oldest
+        purge rewinds to line 5, and loses 4 of 13 steps
+      elder: 2
+      elder committed 1 write after 24 steps
+      purge: 2 3
+      purge committed 8 writes after 31 steps
+      84 steps, 1 deadlock: 3 committed, 0 aborted, 0 failed
+      rewinds lost 4 steps where restarting the same victims would have lost 13: 9 steps saved
+      `)
+  })
+}
+
 test "a victim that's waiting within a test loses no steps" with scenarios {
   text = `
     session setup { write k[10] = 1; write k[20] = 1; write k[90] = 1 }

@@ -77,3 +77,15 @@ session s { for d in 1 to 200000 {
 } }
 END
 done
+
+# Nor by the number of loops in its session's text.
+check entries 'open: 200000' <<'END'
+session open { for i in 1 to 200000 { for d in 1 to 3 { write entry[i][d] = 1 } } print i }
+END
+awk 'BEGIN {
+  print "session purge {"
+  for (i = 1; i <= 200000; i++)
+    printf "for d of entry[%d] exclusive { delete entry[%d][d] } commit\n", i, i
+  print "}"
+}' | check entries '1,600,000 steps, 0 deadlocks: 200,000 committed, 0 aborted, 0 failed' --group 500
+[ -z "$("$PROGRAM" show entries)" ]
