@@ -5,15 +5,25 @@ set -eu
 
 status=0
 
+# An awk function that prints a line for each number up to n, with the number in place of each N.
+numbered='function numbered(line,  parts, count, text, i, at) {
+  count = split(line, parts, "N")
+  for (i = 1; i <= n; i++) {
+    text = parts[1]
+    for (at = 2; at <= count; at++) text = text i parts[at]
+    print text
+  }
+}'
+
 # Takes a job's name, a size and any options, and reads awk statements that print its script for a
 # size n. The job is run at that size and at 16 times it, which may take 48 times the processor's time
 # and a second more. Time that grew with the square would be 256 times as long.
 grows() {
   name=$1 size=$2
   shift 2
-  job=$(cat)
-  awk -v n="$size" "BEGIN { $job }" > small
-  awk -v n="$((size * 16))" "BEGIN { $job }" > large
+  job="$numbered BEGIN { $(cat) }"
+  awk -v n="$size" "$job" > small
+  awk -v n="$((size * 16))" "$job" > large
   rm -rf small.db large.db
   ("$PROGRAM" run small.db small --quiet --group 500 "$@" > out 2>&1; times > used)
   limit=$(awk -F '[ms ]+' 'END { print int(48 * (60 * ($1 + $3) + $2 + $4)) + 2 }' used)
@@ -31,5 +41,15 @@ grows "commits beside another's stretches" 2000 <<'END'
 print "session audit { for d in 1 to " n " { for t in d * 10 to d * 10 + 5 of slot {} } }"
 print "session clerk { for d in 1 to " n " { for t in 0 to 5 of slot {} commit } }"
 END
+
+# Scripts have no lists, so a job for given accounts has a line for each.
+for line in 'for d of entry[N] exclusive { delete entry[N][d] }' \
+  'for d in 1 to 3 { write entry[N][d] = d }' 'read bN = account[N]; write account[N] = bN + 1'; do
+  for ending in '' commit; do
+    grows "lines like \`$line $ending\`" 5000 <<END
+print "session s {"; numbered("$line $ending"); print "}"
+END
+  done
+done
 
 exit $status
