@@ -203,14 +203,17 @@ fn Engine.join_sessions(edit self) {
   now = if @running.is_empty() { max(@totals.steps, @programs[first].delay) } else { @totals.steps }
   while @not_joined.last() is some(session) and @programs[session].delay <= now {
     @not_joined.pop()
-    @begin(session, 0, List.filled(@programs[session].variable_count, 0))
+    variables = List.filled(@programs[session].variable_count, 0)
+    @begin(session, Transaction.new(0, variables, @savepoint_limit))
   }
 }
 
-fn Engine.begin(edit self, session: Size, position: Size, variables: [Int]) {
+fn Engine.begin(edit self, session: Size, take work: Transaction) {
+  proved require work.savepoint_limit == @savepoint_limit and transaction.has_nothing(work.holds)
+
   id = TransactionId(@transactions_begun)
   @transactions_begun += 1
-  @running[id] = Running { session, work: Transaction.new(position, variables, @savepoint_limit) }
+  @running[id] = Running { session, work }
   @ready.push_back(id)
 }
 
@@ -253,11 +256,10 @@ fn Engine.end(edit self, id: TransactionId, take outcome: Outcome) -> Event {
   proved require @has_turn(id)
 
   ended = @release(id)
-  if outcome is not :failed(_, _) {
-    @begin(ended.session, ended.work.position, ended.work.variables)
-  }
-
-  @record_ending(ended, outcome)
+  has_failed = outcome is :failed(_, _)
+  event = @record_ending(ended, outcome)
+  if not has_failed { @begin(ended.session, (take ended.work).successor()) }
+  event
 }
 
 // Ends a transaction whose writes won't be saved.

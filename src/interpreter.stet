@@ -42,12 +42,12 @@ pub fn step(
   instruction = code.get(work.position) else return :reached_end
   var next = work.position + 1, outcome = Step.ran
   match instruction.action {
-    :assign(slot, value) => work.variables[slot] = value.value(work.variables)
+    :assign(slot, value) => work.set_variable(slot, value.value(work.variables))
     :load(slot, source, is_exclusive) => {
       key = source.key(work.variables)
       mode = lock_mode(is_exclusive)
       if not work.has_lock(key, mode) { return :needs_lock(key, mode) }
-      work.variables[slot] = work.read_key(key, committed)
+      work.set_variable(slot, work.read_key(key, committed))
     }
     :store(target, value) => {
       key = target.key(work.variables)
@@ -69,17 +69,17 @@ pub fn step(
         family = sweep.family.key(work.variables)
         match look(sweep, family, from, to, work, existing) {
           :lacks(span, mode) => return :needs_span(span, mode)
-          :found(index) => work.variables[counter.slot] = index
+          :found(index) => work.set_variable(counter.slot, index)
           :nothing => next = exit
         }
 
-        for at, slot in sweep.index_slots { work.variables[slot] = family.indexes[at] }
+        for at, slot in sweep.index_slots { work.set_variable(slot, family.indexes[at]) }
       } else {
-        work.variables[counter.slot] = from
+        work.set_variable(counter.slot, from)
         if from > to { next = exit }
       }
 
-      work.variables[counter.last_slot] = to
+      work.set_variable(counter.last_slot, to)
     }
     :repeat_loop(counter, body) => {
       (visited, to) = (work.variables[counter.slot], work.variables[counter.last_slot])
@@ -94,11 +94,14 @@ pub fn step(
           existing,
         ) {
           :lacks(span, mode) => return :needs_span(span, mode)
-          :found(index) => (work.variables[counter.slot], next) = (index, body)
+          :found(index) => {
+            work.set_variable(counter.slot, index)
+            next = body
+          }
           :nothing => {}
         }
       } else if visited < to {
-        work.variables[counter.slot] += 1
+        work.set_variable(counter.slot, visited + 1)
         next = body
       }
     }

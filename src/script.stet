@@ -1,5 +1,5 @@
 // Compiles a script into a flat list of instructions for each session. A session's place in its
-// loops is then just a position and its variables, which a savepoint can copy.
+// loops is then just a position and its variables, which a savepoint can restore.
 import scan { Scanner }
 import ./expressions { Expression, KeyExpression }
 import ./key_index { Shapes }

@@ -9,14 +9,16 @@ part spacing
 
 pub type Savepoint {
   pub readonly position: Size,
-  pub readonly variables: List<Int>,
   pub readonly steps: Size,
   printed_count: Size,
   // What was held here, for each key that changed between this savepoint and the next. Copying
   // every hold would make a long transaction quadratic.
   undo: Undo = Undo {},
+  // The same for each variable, by its slot. A long script may have several for each of its lines.
+  overwritten: Map<Size, Int> = Map(),
   // The whole copies that the undo records and the count stand for. They're only in the proofs.
   pub readonly holds: ProofOnly<Holds>,
+  pub readonly variables: ProofOnly<List<Int>>,
   pub readonly printed: ProofOnly<List<Text>>,
 }
   claim @printed_count == @printed.size
@@ -43,6 +45,19 @@ spec fn leads_back(savepoints: [Savepoint], holds: Holds) -> Bool {
     and has_nothing(savepoints[0].holds)
     and (every i in 1..savepoints.size { undoes(savepoints[i - 1], savepoints[i].holds) })
     and undoes(savepoints[savepoints.size - 1], holds)
+}
+
+// Whether a savepoint's overwritten values lead back to its variables from these.
+spec fn restores(point: Savepoint, later: [Int]) -> Bool {
+  point.variables.size == later.size and every slot in 0..later.size {
+    point.variables[slot] == (point.overwritten.get(slot) else later[slot])
+  }
+}
+
+spec fn restores_each(savepoints: [Savepoint], variables: [Int]) -> Bool {
+  savepoints.size >= 1
+    and (every i in 1..savepoints.size { restores(savepoints[i - 1], savepoints[i].variables) })
+    and restores(savepoints[savepoints.size - 1], variables)
 }
 
 spec fn are_in_order(savepoints: [Savepoint]) -> Bool {
@@ -110,7 +125,7 @@ pub spec fn latest_freeing(work: Transaction, key: Key, wanted: Mode) -> Int {
 
 pub type Transaction {
   pub position: Size,  // of the next instruction
-  pub variables: List<Int>,
+  pub readonly variables: List<Int>,
   pub readonly steps: Size = 0,
   pub readonly holds: Holds = Holds {},
   pub readonly printed: List<Text> = [],     // These lines are shown when the transaction ends.
@@ -122,6 +137,7 @@ pub type Transaction {
   locked_at: ProofOnly<LockSteps> = proof_only([]),
 }
   claim leads_back(@savepoints, @holds)
+  claim restores_each(@savepoints, @variables)
   claim protects_writes(@holds) and every point in @savepoints { protects_writes(point.holds) }
   claim are_in_order(@savepoints)
   claim every point in @savepoints {
@@ -152,16 +168,20 @@ pub type Transaction {
     are_same(@savepoints, old @savepoints)
   }
 
-pub fn Transaction.new(position: Size, variables: [Int], savepoint_limit: Size) -> Transaction {
+pub fn Transaction.new(
+  position: Size,
+  take variables: List<Int>,
+  savepoint_limit: Size,
+) -> Transaction {
   claim result.savepoints.size == 1 and is_at(result, result.savepoints[0])
   claim result.savepoint_limit == savepoint_limit and has_nothing(result.holds)
 
   start = Savepoint {
     position,
-    variables,
     steps: 0,
     printed_count: 0,
     holds: proof_only(Holds {}),
+    variables: proof_only(variables),
     printed: proof_only([]),
   }
 
@@ -254,6 +274,18 @@ pub fn Transaction.write_key(edit self, key: Key, value: Int?) {
   @holds.set_key(key, hold, edit @savepoints[@savepoints.size - 1].undo)
 }
 
+pub fn Transaction.set_variable(edit self, slot: Size, value: Int) {
+  claim @variables == (old @variables).with_item_at(slot, value)
+
+  previous = replace(edit @variables[slot], value)
+  _ = @savepoints[@savepoints.size - 1].overwritten.get_or_insert(slot, previous)
+}
+
+// Returns the transaction that follows this one in its session.
+pub fn Transaction.successor(take self) -> Transaction {
+  Transaction.new(@position, take @variables, @savepoint_limit)
+}
+
 pub fn Transaction.print(edit self, take line: Text) { @printed.push(line) }
 
 pub fn Transaction.count_step(edit self) {
@@ -342,14 +374,15 @@ pub fn Transaction.rewind(edit self, index: Size) -> Undone {
 
     undo = @savepoints[later].undo
     @holds.restore(undo)
+    for slot, value in @savepoints[later].overwritten { @variables[slot] = value }
     undone.keys.append(undo.keys.keys())
     undone.spans.merge(undo.spans, (_, mode) => mode)
   }
 
   @savepoints.truncate(index + 1)
   edit target = @savepoints[index]
-  target.undo = Undo {}
-  (@position, @variables, @steps) = (target.position, target.variables, target.steps)
+  (target.undo, target.overwritten) = (Undo {}, Map())
+  (@position, @steps) = (target.position, target.steps)
   @printed.truncate(target.printed_count)
   undone
 }
@@ -373,10 +406,10 @@ fn Transaction.save(edit self) {
   if @savepoint_limit == 0 or @savepoints[@savepoints.size - 1].steps == @steps { return }
   @savepoints.push(Savepoint {
     position: @position,
-    variables: @variables,
     steps: @steps,
     printed_count: @printed.size,
     holds: proof_only(@holds),
+    variables: proof_only(@variables),
     printed: proof_only(@printed),
   })
 
@@ -405,6 +438,14 @@ fn forget(edit savepoints: List<Savepoint>, index: Size) {
       == hold_before((old savepoints)[index - 1].undo, key, between)
   }
 
+  claim every slot: Size {
+    savepoints[index - 1].overwritten.get(slot)
+      == ((old savepoints)[index - 1].overwritten.get(slot)
+        else (old savepoints)[index].overwritten.get(slot))
+  }
+
   dropped = savepoints.remove(index)
-  savepoints[index - 1].undo.absorb(dropped.undo)
+  edit earlier = savepoints[index - 1]
+  earlier.undo.absorb(dropped.undo)
+  for slot, value in dropped.overwritten { _ = earlier.overwritten.get_or_insert(slot, value) }
 }

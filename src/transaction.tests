@@ -18,7 +18,7 @@ fn Transaction.lock(edit self, key: Key, mode: Mode) {
 
 fn Transaction.finish_step(edit self) {
   @position += 2
-  @variables[0] -= 1
+  @set_variable(@steps % @variables.size, @variables[0] - 1)
   @count_step()
 }
 
@@ -43,7 +43,7 @@ fn sweep(count: Int, limit: Size) -> Transaction {
 }
 
 test "a rewind matches a whole copy made at that step" (moves: List<Move>, limit: Limit) {
-  var work = Transaction.new(3, [0], limit)
+  var work = Transaction.new(3, [0, 5, 9], limit)
   var copies: List<Transaction> = [work]  // one for each number of steps
   for move in moves {
     match move {
