@@ -92,6 +92,30 @@ test "the report says what each member of a circle would lose" with scenarios {
   })
 }
 
+test "a queue is served oldest first, and not in the order that it was joined" with scenarios {
+  text = `
+    session first { write till = 1; for i in 1 to 20 {} }
+    session slow { for i in 1 to 8 {} read t = till exclusive; write till = t * 10 + 2; print t }
+    session middle { for i in 1 to 4 {} read t = till exclusive; write till = t * 10 + 3; print t }
+    session quick { read t = till exclusive; write till = t * 10 + 4; print t }
+    session last after 100 { read t = till; print t }
+    `
+  with_tool(() => {
+    expect run_command("run db -", input: text) == printed(`
+      first committed 1 write after 22 steps
+      slow: 1
+      slow committed 1 write after 12 steps
+      middle: 12
+      middle committed 1 write after 8 steps
+      quick: 123
+      quick committed 1 write after 3 steps
+      last: 1234
+      last committed 0 writes after 2 steps
+      47 steps, 0 deadlocks: 5 committed, 0 aborted, 0 failed
+      `)
+  })
+}
+
 test "a session that fails loses only its open transaction" with scenarios {
   text = "session a \{ write k = 1; commit; write k = 2; abort\n write j = 3; print 4; x = 1 / 0 }"
   with_tool(() => {

@@ -21,3 +21,9 @@ queue "$reader" "$writer" "$reader"
 # These all hold another lock as they wait, so none of their searches could be left out.
 own='read n = own[id] exclusive'
 queue "$own; $reader" "$own; if id % 2 { $reader } else { $writer }" "$own; x = 0; $reader"
+
+# A plain queue for one key would take minutes if the time grew with the square of its length.
+awk 'BEGIN {
+  for (i = 1; i <= 200000; i++) print "session s" i " { read t = till exclusive; write till = t + 1 }"
+}' | timeout 90 "$PROGRAM" run db - --quiet --group 500 > out || { echo "too slow: till"; exit 1; }
+[ "$("$PROGRAM" show db)" = 'till = 200000' ]
