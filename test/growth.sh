@@ -52,4 +52,19 @@ END
   done
 done
 
+for order in '' '--seed 1'; do
+  grows 'a queue of writers' 5000 $order <<'END'
+numbered("session sN { read t = till exclusive; write till = t + 1 }")
+END
+  grows 'a queue of readers' 5000 $order <<'END'
+print "session writer { write till = 1; for i in 1 to 50 {} }"
+numbered("session sN after 1 { read t = till }")
+END
+done
+
+grows 'loops that queue for a key' 5000 <<'END'
+print "session open { write till[1] = 0 }"
+numbered("session sN { for k in 1 to 1 of till exclusive { read t = till[k]; write till[k] = t + 1 } }")
+END
+
 exit $status
