@@ -412,8 +412,16 @@ fn Engine.request_lock(
   edit waiter = @running[id]
   if edit waiter.kept is some(kept) { kept.modes.note_key(key, waiter.work.holds) }
 
+  request = Request { owner: id, mode }
+  if @locks.try_lock(key, request) {
+    // allow(slow-guard): it only looks up one key.
+    waiter.work.acquire(key, mode)
+    @ready.push_back(id)
+    return []
+  }
+
   waiter.state = :wants(key, mode)
-  @locks.request(key, Request { owner: id, mode })
+  @locks.request(key, request)
   @grant(key)
   if @running[id].state is :ready { [] } else { @break_deadlocks(id, committed) }
 }

@@ -1,6 +1,7 @@
 // Locks on keys, and on spans of them. A transaction keeps its locks until it ends or is rewound.
 import ./key_index { KeyIndex, Shapes }
 import ./keys { Key }
+import ./queue { Queue }
 import ./spans { Span, SpanMap }
 
 part span_locks
@@ -45,15 +46,15 @@ pub spec fn is_oldest_first(requests: [Request]) -> Bool {
   }
 }
 
-// The lock on one key. All of its holders have the same mode, and its waiters are oldest first.
-type Lock { mode: Mode = :shared, holders: Set<TransactionId> = Set(), waiters: List<Request> = [] }
+// The lock on one key. All of its holders have the same mode.
+type Lock { mode: Mode = :shared, holders: Set<TransactionId> = Set() }
   claim @mode is :shared or (@mode is :exclusive and @holders.size <= 1)
-  claim is_oldest_first(@waiters)
 
-// Only `grant` gives out locks on single keys, so call it after each request, withdrawal or
+// Only `grant` gives a lock to a queued request, so call it after each request, withdrawal or
 // weakening. Nobody queues for a span: `sweep` takes what's free of it, and says where to queue.
 pub type LockTable {
   locks: Map<Key, Lock> = Map(),
+  queues: Map<Key, Queue> = Map(),  // for just those of its keys that somebody is waiting for
   spans: SpanMap<SpanLock> = SpanMap.new(),
   // The keys of `locks` in order, and those of them that a writer has asked for.
   asked: KeyIndex,
@@ -64,7 +65,12 @@ pub type LockTable {
     a == b or are_compatible(key_mode_in(@locks, key, a), mode_of(@spans.value_of(key), b))
   }
   claim every key, lock in @locks {
-    @asked.may_have(key) and if lock.has_writer() { @asked_exclusively.may_have(key) }
+    @asked.may_have(key) and if lock.mode is :exclusive { @asked_exclusively.may_have(key) }
+  }
+  claim every key: Key, request: Request {
+    if is_queued_in(@queues, key, request) {
+      @locks.has(key) and if request.mode is :exclusive { @asked_exclusively.may_have(key) }
+    }
   }
 
 // Only keys of these shapes can be swept.
@@ -99,7 +105,11 @@ fn key_mode_in(locks: Map<Key, Lock>, key: Key, owner: TransactionId) -> Mode {
 }
 
 pub spec fn LockTable.is_queued(self, key: Key, request: Request) -> Bool {
-  @locks.get(key) is some(lock) and lock.waiters.has(request)
+  is_queued_in(@queues, key, request)
+}
+
+spec fn is_queued_in(queues: Map<Key, Queue>, key: Key, request: Request) -> Bool {
+  queues.get(key) is some(waiting) and waiting.has(request)
 }
 
 pub spec fn has_same_modes(a: LockTable, b: LockTable) -> Bool {
@@ -128,6 +138,21 @@ pub proof fn a_writer_is_alone(
   }
 }
 
+// Gives a request its lock at once, if that's free and has no queue. Most requests then need none.
+pub fn LockTable.try_lock(edit self, key: Key, request: Request) -> Bool {
+  claim has_same_queues(self, old self) and has_same_spans(self, old self)
+  claim every any_key: Key, owner: TransactionId {
+    is_locked = result and any_key == key and owner == request.owner
+    @key_mode(any_key, owner)
+      == if is_locked { request.mode } else { (old self).key_mode(any_key, owner) }
+  }
+
+  if @queues.has(key) { return false }
+  @asked.add(key)
+  if request.mode is :exclusive { @asked_exclusively.add(key) }
+  @locks.get_or_insert(key, Lock {}).admit(request, @spans.get(key))
+}
+
 pub fn LockTable.request(edit self, key: Key, request: Request) {
   proved require every other: Request {
     if @is_queued(key, other) { other.owner != request.owner }
@@ -141,8 +166,8 @@ pub fn LockTable.request(edit self, key: Key, request: Request) {
 
   @asked.add(key)
   if request.mode is :exclusive { @asked_exclusively.add(key) }
-  edit waiters = @locks.get_or_insert(key, Lock {}).waiters
-  waiters.insert(waiters.partition_point(other => other.owner < request.owner), request)
+  _ = @locks.get_or_insert(key, Lock {})
+  @queues.get_or_insert(key, Queue.new()).add(request)
 }
 
 pub fn LockTable.withdraw(edit self, key: Key, owner: TransactionId) {
@@ -153,7 +178,7 @@ pub fn LockTable.withdraw(edit self, key: Key, owner: TransactionId) {
         and not (any_key == key and request.owner == owner))
   }
 
-  @locks[key].waiters.retain(waiter => waiter.owner != owner)
+  if edit @queues.get(key) is some(waiting) { waiting.remove(owner) }
 }
 
 // Lowers an owner's lock on a single key to this mode, unless it's no stronger than that.
@@ -191,8 +216,14 @@ pub fn LockTable.grant(edit self, key: Key) -> List<Request> {
   }
 
   edit lock = @locks.get(key) else return []
-  granted = lock.grant(@spans.get(key))
-  if lock.holders.is_empty() and lock.waiters.is_empty() {
+  var granted = List<Request>()
+  if edit @queues.get(key) is some(waiting) {
+    granted = lock.grant(edit waiting, @spans.get(key))
+    if waiting.oldest() is not none { return granted }
+    @queues.swap_remove(key)
+  }
+
+  if lock.holders.is_empty() {
     @locks.swap_remove(key)
     @asked.remove(key)
     @asked_exclusively.remove(key)
@@ -224,10 +255,7 @@ pub fn LockTable.waiters_ahead(self, key: Key, request: Request) -> List<Transac
         and @is_queued(key, Request { owner: other, mode: :exclusive }))
   }
 
-  if request.mode is :exclusive { return [] }
-  @locks[key].waiters.filter_map(other => {
-    if other.owner < request.owner and other.mode is :exclusive { other.owner } else { none }
-  })
+  if request.mode is :exclusive { [] } else { @queues[key].writers_before(request.owner) }
 }
 
 spec fn Lock.mode_of(self, owner: TransactionId) -> Mode { mode_among(@holders, @mode, owner) }
@@ -236,16 +264,13 @@ spec fn mode_among(holders: Set<TransactionId>, mode: Mode, owner: TransactionId
   if holders.has(owner) { mode } else { :unlocked }
 }
 
-spec fn Lock.has_writer(self) -> Bool {
-  @mode is :exclusive or any request in @waiters { request.mode is :exclusive }
-}
-
 // `swept` says who has the key as part of a span.
-fn Lock.grant(edit self, swept: SpanLock?) -> List<Request> {
-  spec queue = old @waiters
+fn Lock.grant(edit self, edit waiting: Queue, swept: SpanLock?) -> List<Request> {
   claim is_oldest_first(result)
   claim every request in result {
-    queue.has(request) and @mode_of(request.owner) == request.mode and admits(swept, request)
+    (old waiting).has(request)
+      and @mode_of(request.owner) == request.mode
+      and admits(swept, request)
   }
 
   claim every owner: TransactionId {
@@ -253,38 +278,38 @@ fn Lock.grant(edit self, swept: SpanLock?) -> List<Request> {
   }
 
   claim every request: Request {
-    @waiters.has(request) == (queue.has(request) and not result.has(request))
+    waiting.has(request) == ((old waiting).has(request) and not result.has(request))
   }
 
-  claim if @holders.is_empty() and swept is none { @waiters.is_empty() }
-  claim if @has_writer() { (old self).has_writer() }
+  claim if @holders.is_empty() and swept is none {
+    every request: Request { not waiting.has(request) }
+  }
 
-  var granted = List<Request>(), is_writer_waiting = false
-  for at, request in replace(edit @waiters, []) {
-    invariant every other in granted {
-      queue[..at].has(other) and mode_among(@holders, @mode, other.owner) == other.mode
-    }
+  claim @mode == old @mode or any request in result { request.mode == @mode }
 
-    invariant every other: Request {
-      @waiters.has(other) == (queue[..at].has(other) and not granted.has(other))
-    }
+  var granted = List<Request>()
+  while waiting.oldest() is some(request) and @admit(request, swept) {
+    waiting.remove(request.owner)
+    granted.push(request)
+  }
 
-    invariant if @holders.is_empty() and swept is none {
-      @waiters.is_empty() and not is_writer_waiting
-    }
-
-    has_room = @has_room_for(request) and admits(swept, request)
-    if has_room and (request.mode is :exclusive or not is_writer_waiting) {
-      @holders.add(request.owner)
-      @mode = request.mode
-      granted.push(request)
-    } else {
-      if request.mode is :exclusive { is_writer_waiting = true }
-      @waiters.push(request)
-    }
+  // Whatever holds up the oldest holds up the rest, except for a sole holder that wants to upgrade.
+  holder = if @holders.is_empty() { any_sweeper(swept) } else { @holders.key_at(0) }
+  upgrade = Request { owner: holder else return granted, mode: :exclusive }
+  if waiting.has(upgrade) and @admit(upgrade, swept) {
+    waiting.remove(upgrade.owner)
+    granted.push(upgrade)
   }
 
   granted
+}
+
+// Gives a request its lock, unless somebody else's is in the way.
+fn Lock.admit(edit self, request: Request, swept: SpanLock?) -> Bool {
+  if not (@has_room_for(request) and admits(swept, request)) { return false }
+  @holders.add(request.owner)
+  @mode = request.mode
+  true
 }
 
 fn Lock.has_room_for(self, request: Request) -> Bool {

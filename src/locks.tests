@@ -23,7 +23,8 @@ test "readers share, and a writer waits for the last of them" {
   expect locks.ask(1, :shared) == [1] and locks.ask(2, :shared) == [2]
   expect locks.ask(3, :exclusive) == []
   expect locks.lower(1, :unlocked) == [] and locks.lower(2, :unlocked) == [3]
-  expect locks.lower(3, :unlocked) == [] and locks.locks.is_empty()
+  expect locks.lower(3, :unlocked) == []
+  expect locks.locks.is_empty() and locks.queues.is_empty()
 }
 
 test "the oldest waiter goes first" {
@@ -49,7 +50,27 @@ test "the only reader can upgrade, and its downgrade lets readers in" {
   expect locks.mode(key, TransactionId(3)) == :shared
 }
 
-test "a writer is alone, and every waiter waits for somebody" (moves: List<Move>) {
+// Goes through the whole queue, oldest first, and returns those that have nothing to wait for.
+fn LockTable.due(self, waiting: Map<TransactionId, Mode>) -> List<Request> {
+  var held = Map.of([1, 2, 3, 4], id => (TransactionId(id), @mode(key, TransactionId(id))))
+  var due = List<Request>(), is_behind_writer = false
+  for owner in waiting.keys().sorted() {
+    mode = waiting[owner]
+    is_free = held.all((other, theirs) => other == owner or are_compatible(theirs, mode))
+    if is_free and (mode is :exclusive or not is_behind_writer) {
+      held[owner] = mode
+      due.push(Request { owner, mode })
+    } else if mode is :exclusive {
+      is_behind_writer = true
+    }
+  }
+
+  due
+}
+
+test "a writer is alone, the oldest go first, and every waiter waits for somebody" (
+  moves: List<Move>,
+) {
   var locks = LockTable.new(shapes), waiting = Map<TransactionId, Mode>()
   for move in moves {
     match move {
@@ -57,8 +78,13 @@ test "a writer is alone, and every waiter waits for somebody" (moves: List<Move>
         owner = TransactionId(number)
         mode: Mode = if is_exclusive { :exclusive } else { :shared }
         if waiting.has(owner) or locks.mode(key, owner).strength >= mode.strength { continue }
-        locks.request(key, Request { owner, mode })
-        waiting[owner] = mode
+        (request, due) = (Request { owner, mode }, locks.due(Map.of_pairs([(owner, mode)])))
+        is_locked = locks.try_lock(key, request)
+        expect is_locked == (waiting.is_empty() and due == [request])
+        if not is_locked {
+          locks.request(key, request)
+          waiting[owner] = mode
+        }
       }
       :withdraw(number) => if waiting.swap_remove(TransactionId(number)) is not none {
         locks.withdraw(key, TransactionId(number))
@@ -66,7 +92,9 @@ test "a writer is alone, and every waiter waits for somebody" (moves: List<Move>
       :weaken(number, mode) => locks.weaken(key, TransactionId(number), mode)
     }
 
-    for request in locks.grant(key) {
+    due = locks.due(waiting)
+    expect locks.grant(key) == due
+    for request in due {
       expect waiting.swap_remove(request.owner) == locks.mode(key, request.owner)
     }
 

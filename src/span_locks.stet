@@ -72,7 +72,7 @@ pub fn LockTable.release_spans(edit self, owner: TransactionId, held: SpanMap<Mo
 
 // Returns, in ascending order, the keys whose queues a lock on this span may have held up.
 pub fn LockTable.awaited_keys(self, span: Span, mode: Mode) -> List<Key> {
-  @rival_keys(mode).keys_in(span).filter(key => not @locks[key].waiters.is_empty())
+  @rival_keys(mode).keys_in(span).filter(key => @queues.has(key))
 }
 
 // The keys that may have a lock or a request that conflicts with this mode.
@@ -120,9 +120,6 @@ fn LockTable.is_barred(self, key: Key, request: Request) -> Bool {
 
   lock = @locks.get(key) else return false
   prove every holder in lock.holders { @key_mode(key, holder) == lock.mode }
-  prove every waiter in lock.waiters {
-    @is_queued(key, Request { owner: waiter.owner, mode: waiter.mode })
-  }
 
   if lock.holders.has(request.owner) and lock.mode.strength >= request.mode.strength {
     return false
@@ -130,7 +127,8 @@ fn LockTable.is_barred(self, key: Key, request: Request) -> Bool {
 
   not lock.has_room_for(request)
     or (request.mode is :shared
-      and lock.waiters.any(other => other.owner < request.owner and other.mode is :exclusive))
+      and @queues.get(key) is some(waiting)
+      and waiting.has_writer_before(request.owner))
 }
 
 fn mode_of(lock: SpanLock?, owner: TransactionId) -> Mode {
@@ -153,6 +151,13 @@ fn admits(lock: SpanLock?, request: Request) -> Bool {
     some(:shared(readers)) =>
       request.mode is :shared or readers.all(reader => reader == request.owner)
     some(:exclusive(writer)) => writer == request.owner
+  }
+}
+
+fn any_sweeper(lock: SpanLock?) -> TransactionId? {
+  match try lock {
+    :shared(readers) => readers.first()
+    :exclusive(writer) => writer
   }
 }
 
