@@ -17,7 +17,7 @@ numbered='function numbered(line,  parts, count, text, i, at) {
 
 # Takes a job's name, a size and any options, and reads awk statements that print its script for a
 # size n. The job is run at that size and at 16 times it, which may take 48 times the processor's time
-# and a second more. Time that grew with the square would be 256 times as long.
+# and a second more, up to 30 s. Time that grew with the square would be 256 times as long.
 grows() {
   name=$1 size=$2
   shift 2
@@ -27,6 +27,7 @@ grows() {
   rm -rf small.db large.db
   ("$PROGRAM" run small.db small --quiet --group 500 "$@" > out 2>&1; times > used)
   limit=$(awk -F '[ms ]+' 'END { print int(48 * (60 * ($1 + $3) + $2 + $4)) + 2 }' used)
+  [ "$limit" -le 30 ] || limit=30
   (ulimit -t "$limit"; "$PROGRAM" run large.db large --quiet --group 500 "$@" > out 2>&1) ||
     { echo "$name${1:+ with $*}: failed, or took over $limit s"; status=1; }
 }
@@ -65,6 +66,38 @@ done
 grows 'loops that queue for a key' 5000 <<'END'
 print "session open { write till[1] = 0 }"
 numbered("session sN { for k in 1 to 1 of till exclusive { read t = till[k]; write till[k] = t + 1 } }")
+END
+
+grows 'loops that share a stretch' 2000 <<'END'
+print "session open { for i in 1 to 10 { write account[i] = 100 } }"
+numbered("session rN after 1000 { for k of account { read b = account[k] } }")
+END
+
+# Tellers wait for reports, a writer for the tellers, and readers for the writer. The readers may
+# hold locks of their own.
+for report in 'for k of account {}' 'for k in 1 to 10 { read b = account[k] }'; do
+  for own in '' 'write own[N] = 1' 'for k of own[N] {}'; do
+    grows "a writer in a crowd, with \`$report\` and \`$own\`" 1000 <<END
+print "session open { for i in 1 to 10 { write account[i] = 100 } }"
+numbered("session rN after 1000 { $report for j in 1 to 40 {} }")
+numbered("session tN after 1000 { read f = fee; for j in 1 to 35 {} write account[N % 10 + 1] = f }")
+print "session boss after 1000 { for j in 1 to 40 {} write fee = 3 }"
+numbered("session qN after 1000 { $own for j in 1 to 45 {} read f = fee }")
+END
+  done
+done
+
+grows 'readers behind a queue of writers' 2000 <<'END'
+numbered("session wN { write till = N } session rN { write own[N] = 1; read t = till }")
+END
+
+grows 'a chain of waits' 2000 <<'END'
+numbered("session sN { write k[N] = 1; write k[N - 1] = 2 }")
+END
+
+grows 'a long transaction that waits at each key' 2000 <<'END'
+print "session leader { for i in 1 to " n " { write k[i] = 1; write k[i + 1] = 1; commit } }"
+print "session follower { for i in 1 to " n " { read x = k[i] } }"
 END
 
 exit $status
