@@ -2,6 +2,7 @@
 import ./key_index { KeyIndex, Shapes }
 import ./keys { Key }
 import ./queue { Queue }
+import ./readers { Readers }
 import ./spans { Span, SpanMap }
 
 part span_locks

@@ -3,10 +3,6 @@ part of locks
 
 type SpanLock = shared(readers: Readers) | exclusive(writer: TransactionId)
 
-// They're oldest first, so that neighbors with the same readers are stored as one. The bound is
-// that of the Map of running transactions, and shows that a list of blockers has room for them.
-type Readers = List<TransactionId> where it.size < 1 << 32
-
 // Whether a `read` of this key would have to wait: it lacks the lock, and somebody else has one
 // that conflicts, or it's a reader behind an older writer.
 pub spec fn LockTable.would_wait(self, key: Key, request: Request) -> Bool {
@@ -148,15 +144,14 @@ fn admits(lock: SpanLock?, request: Request) -> Bool {
 
   match lock {
     none => true
-    some(:shared(readers)) =>
-      request.mode is :shared or readers.all(reader => reader == request.owner)
+    some(:shared(readers)) => request.mode is :shared or readers.is_only(request.owner)
     some(:exclusive(writer)) => writer == request.owner
   }
 }
 
 fn any_sweeper(lock: SpanLock?) -> TransactionId? {
   match try lock {
-    :shared(readers) => readers.first()
+    :shared(readers) => readers.oldest()
     :exclusive(writer) => writer
   }
 }
@@ -168,8 +163,11 @@ fn conflicting_sweepers(lock: SpanLock?, request: Request) -> List<TransactionId
   }
 
   match lock {
-    some(:shared(readers)) if request.mode is :exclusive =>
-      readers.filter(reader => reader != request.owner)
+    some(:shared(readers)) if request.mode is :exclusive => {
+      var others = List<TransactionId>()
+      readers.list_others(request.owner, edit others)
+      others
+    }
     some(:exclusive(writer)) if writer != request.owner => [writer]
     else => []
   }
@@ -210,9 +208,8 @@ fn strengthened(lock: SpanLock?, request: Request) -> SpanLock? {
 
   if mode_of(lock, request.owner).strength >= request.mode.strength { return lock }
   if request.mode is :exclusive { return :exclusive(request.owner) }
-  var readers: List<TransactionId> = if lock is some(:shared(others)) { others } else { [] }
-  readers.insert(readers.partition_point(reader => reader < request.owner), request.owner)
-  :shared(readers)
+  some(:shared(readers)) = lock else return :shared(:one(request.owner))
+  :shared(readers.plus(request.owner))
 }
 
 fn weakened(lock: SpanLock?, owner: TransactionId, mode: Mode) -> SpanLock? {
@@ -222,8 +219,7 @@ fn weakened(lock: SpanLock?, owner: TransactionId, mode: Mode) -> SpanLock? {
   }
 
   if mode_of(lock, owner).strength <= mode.strength { return lock }
-  if mode is :shared { return :shared([owner]) }
+  if mode is :shared { return :shared(:one(owner)) }
   some(:shared(readers)) = lock else return none
-  others = readers.filter(reader => reader != owner)
-  if others.is_empty() { none } else { :shared(others) }
+  :shared(try readers.minus(owner))
 }
