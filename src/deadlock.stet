@@ -25,16 +25,28 @@ pub spec fn next_in(circle: [TransactionId], at: Int) -> TransactionId {
 }
 
 // Returns a shortest circle that begins with `start`. Each waits for the next, and the last for the
-// first. `waits_like(a, b)` may say that b has no blockers but a and those of a, which saves
-// listing them again for each member of a long queue.
+// first. The last three closures only save time:
+// - `exclusive_key_of` may give a key whose writers all wait for the same holders, but themselves.
+//   Those are then listed once, and not for each member of the queue.
+// - `count_blockers` says about how long a list of blockers would be.
+// - `is_ruled_out` may show that there's no circle, with about as much effort as it's given. It's
+//   asked each time that this search's own effort is about to double.
 pub fn find_circle(
   start: TransactionId,
   blockers_of: fn(TransactionId) -> List<TransactionId>,
-  waits_like: fn(TransactionId, TransactionId) -> Bool,
+  exclusive_key_of: fn(TransactionId) -> Key?,
+  count_blockers: fn(TransactionId) -> Int,
+  is_ruled_out: fn(Int) -> Bool,
 ) -> List<TransactionId>? {
   proved require every a: TransactionId, b: TransactionId {
-    if waits_like(a, b) {
+    if exclusive_key_of(a) is not none and exclusive_key_of(a) == exclusive_key_of(b) {
       every id in blockers_of(b) { id == a or blockers_of(a).has(id) }
+    }
+  }
+
+  proved require every effort: Int, circle: List<TransactionId> {
+    if is_ruled_out(effort) and circle.first() == start {
+      any at in 0..circle.size { not blockers_of(circle[at]).has(next_in(circle, at)) }
     }
   }
 
@@ -52,6 +64,7 @@ pub fn find_circle(
 
   // This is a breadth-first search, and the map's order is its queue.
   var reached_from = Map<TransactionId, TransactionId>(), waiter = start, visited = 0
+  var listed_keys = Set<Key>(), effort = 0, effort_when_asked = 8
   loop {
     invariant not reached_from.has(start) and 0 <= visited <= reached_from.size
     invariant waiter == if visited == 0 { start } else { reached_from.key_at(visited - 1) }
@@ -67,8 +80,20 @@ pub fn find_circle(
       every id in blockers_of(reached_from.key_at(at)) { reached_from.has(id) }
     }
 
-    is_repeat = visited >= 2 and waits_like(reached_from.key_at(visited - 2), waiter)
+    invariant every id: TransactionId {
+      if exclusive_key_of(id) is some(key) and listed_keys.has(key) {
+        every blocker in blockers_of(id) { reached_from.has(blocker) }
+      }
+    }
+
+    is_repeat = visited > 0 and exclusive_key_of(waiter) is some(key) and not listed_keys.put(key)
     if not is_repeat {
+      effort += count_blockers(waiter)
+      if effort > 2 * effort_when_asked {
+        if is_ruled_out(effort) { return none }
+        effort_when_asked = effort
+      }
+
       blockers = blockers_of(waiter)
       if blockers.has(start) { return path_to(waiter, reached_from) }
       reach(edit reached_from, blockers, waiter)

@@ -12,7 +12,7 @@ import ./script { Program }
 import ./spans { Span }
 import ./transaction { Savepoint, Transaction, Undone, is_at, latest_freeing }
 
-part engine_terms
+part engine_terms, waiters
 
 // With a limit of 0, every victim restarts. With no seed, the sessions take turns in order.
 pub data Settings { savepoint_limit: Size, seed: Int? = none }
@@ -461,7 +461,14 @@ fn Engine.circles_through(self, waiter: TransactionId) -> List<List<TransactionI
     found = deadlock.find_circle(
       waiter,
       id => if victims.has(id) { [] } else { @blockers_of(id) },
-      (a, b) => not victims.has(a) and @are_rival_writers(a, b),
+      id => if victims.has(id) { none } else { @exclusive_key_of(id) },
+      id => if @running[id].state is :wants(key, mode) {
+        @locks.count_blockers(key, mode)
+      } else {
+        1
+      },
+      // Looking backward costs several times as much for each key or transaction.
+      effort => @rules_out_circle(waiter, effort / 8),
     )
 
     circle = found else return circles
@@ -501,16 +508,9 @@ fn Engine.blockers_of(self, waiter: TransactionId) -> List<TransactionId> {
   }
 }
 
-// Whether both want one key exclusively, and so wait for the same holders.
-fn Engine.are_rival_writers(self, a: TransactionId, b: TransactionId) -> Bool {
-  claim if result {
-    every id in @blockers_of(b) { id == a or @blockers_of(a).has(id) }
-  }
-
-  @running.get(a) is some(first)
-    and @running.get(b) is some(second)
-    and first.state is :wants(_, :exclusive)
-    and first.state == second.state
+// The key that a transaction is waiting to have exclusively.
+fn Engine.exclusive_key_of(self, id: TransactionId) -> Key? {
+  if @running.get(id)?.state is some(:wants(key, :exclusive)) { key } else { none }
 }
 
 // Says why one transaction waits for one of its blockers.

@@ -516,6 +516,68 @@ test "with loops over keys too, each sweep and each deadlock of a random run kee
   expect coverage.kept_locks > 20 and coverage.new_locks > 20 and coverage.failed_with_waiters > 20
 }
 
+fn Engine.is_in_circle(self, start: TransactionId) -> Bool {
+  var ahead = @running.keys().filter(id => @is_behind(start, id))
+  while @running.keys()
+        .first_where(id => not ahead.has(id) and ahead.any(near => @is_behind(near, id)))
+      is some(id) {
+    ahead.push(id)
+  }
+
+  ahead.has(start)
+}
+
+// If the next turn asks for a lock, this takes it as far as its wait, and breaks no circle.
+fn Engine.begin_next_wait(edit self, values: Values) -> Bool {
+  @join_sessions()
+  id = @next_ready()
+  code = @programs[@running[id].session].code
+  step = interpreter.step(code, edit @running[id].work, values, edit @existing) catch _ {
+    return false
+  }
+
+  (key, mode) = match step {
+    :needs_lock(key, mode) => (key, mode)
+    :needs_span(span, mode) => (span.key(@sweep(id, span, mode) else return false), mode)
+    else => return false
+  }
+
+  @running[id].state = :wants(key, mode)
+  @locks.request(key, Request { owner: id, mode })
+  @grant(key)
+  @running[id].state is not :ready
+}
+
+// Random runs are too small for the engine to look backward much by itself.
+test "looking backward rules out a circle just where there's none, if it has the effort" {
+  var circles = 0, given_up = 0
+  for seed in 0..200 {
+    programs = script.parse(model.generate(seed, seed % 4 >= 2).text)
+    var engine = Engine.new(programs, settings_for(seed), Values()), values = Values()
+    while not engine.is_finished() {
+      var ahead = copy engine
+      if ahead.begin_next_wait(values) {
+        for id, _ in ahead.running {
+          (is_in_circle, is_quickly_ruled_out) =
+            (ahead.is_in_circle(id), ahead.rules_out_circle(id, 5))
+          expect ahead.rules_out_circle(id, 1000) == not is_in_circle
+          expect not (is_in_circle and is_quickly_ruled_out)
+          circles += Int(is_in_circle)
+          given_up += Int(not is_in_circle and not is_quickly_ruled_out)
+        }
+      }
+
+      for event in engine.turn(values) {
+        if event is :ended(Ending { outcome: :committed(changes), .. }) {
+          keys.apply(edit values, changes)
+        }
+      }
+    }
+  }
+
+  expect circles > 100 and given_up > 100
+}
+
 // Returns a script in which the last wait of `hub` closes several circles at once. They have no
 // other member in common, and their lengths, their members' ages and their costs are random.
 fn circles_with_a_hub(seed: Int) -> Text {

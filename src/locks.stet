@@ -55,7 +55,8 @@ type Lock { mode: Mode = :shared, holders: Set<TransactionId> = Set() }
 // weakening. Nobody queues for a span: `sweep` takes what's free of it, and says where to queue.
 pub type LockTable {
   locks: Map<Key, Lock> = Map(),
-  queues: Map<Key, Queue> = Map(),  // for just those of its keys that somebody is waiting for
+  // for just those of its keys that somebody is waiting for
+  pub readonly queues: Map<Key, Queue> = Map(),
   spans: SpanMap<SpanLock> = SpanMap.new(),
   // The keys of `locks` in order, and those of them that a writer has asked for.
   asked: KeyIndex,
@@ -257,6 +258,31 @@ pub fn LockTable.waiters_ahead(self, key: Key, request: Request) -> List<Transac
   }
 
   if request.mode is :exclusive { [] } else { @queues[key].writers_before(request.owner) }
+}
+
+// About how many transactions the two lists above would have, without making them.
+pub fn LockTable.count_blockers(self, key: Key, mode: Mode) -> Int {
+  if mode is :shared { return 1 + @queues[key].writer_count() }
+  @locks[key].holders.size
+    + if @spans.get(key) is some(:shared(readers)) { readers.size() } else { 1 }
+}
+
+// Returns those in a key's queue that wait for this transaction, or none if they may be more than
+// the limit.
+pub fn LockTable.waiters_for(
+  self,
+  key: Key,
+  blocker: TransactionId,
+  limit: Int,
+) -> List<TransactionId>? {
+  claim if result is some(owners) {
+    every request: Request {
+      if @is_queued(key, request) and @holds_up(key, request, blocker) { owners.has(request.owner) }
+    }
+  }
+
+  waiting = @queues.get(key) else return []
+  waiting.held_up(blocker, @mode(key, blocker), limit)
 }
 
 spec fn Lock.mode_of(self, owner: TransactionId) -> Mode { mode_among(@holders, @mode, owner) }

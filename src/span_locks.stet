@@ -19,7 +19,7 @@ pub spec fn LockTable.would_wait(self, key: Key, request: Request) -> Bool {
     and any other: TransactionId { @holds_up(key, request, other) }
 }
 
-spec fn LockTable.holds_up(self, key: Key, request: Request, other: TransactionId) -> Bool {
+pub spec fn LockTable.holds_up(self, key: Key, request: Request, other: TransactionId) -> Bool {
   (other != request.owner and not are_compatible(@held_mode(key, other), request.mode))
     or (request.mode is :shared
       and other < request.owner
