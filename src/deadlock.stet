@@ -44,20 +44,16 @@ pub fn find_circle(
     }
   }
 
-  proved require every effort: Int, circle: List<TransactionId> {
-    if is_ruled_out(effort) and circle.first() == start {
-      any at in 0..circle.size { not blockers_of(circle[at]).has(next_in(circle, at)) }
-    }
-  }
-
   claim if result is some(circle) {
     circle.first() == start
       and every at in 0..circle.size { blockers_of(circle[at]).has(next_in(circle, at)) }
   }
 
-  // If there's any such circle, it finds one.
+  // If there's any such circle, it finds one, unless it was told that there's none.
   claim every circle: List<TransactionId> {
-    if result is none and circle.first() == start {
+    if result is none
+        and circle.first() == start
+        and (every tried: Int { not is_ruled_out(tried) }) {
       any at in 0..circle.size { not blockers_of(circle[at]).has(next_in(circle, at)) }
     }
   }

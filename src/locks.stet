@@ -285,10 +285,8 @@ pub fn LockTable.waiters_for(
   waiting.held_up(blocker, @mode(key, blocker), limit)
 }
 
-spec fn Lock.mode_of(self, owner: TransactionId) -> Mode { mode_among(@holders, @mode, owner) }
-
-spec fn mode_among(holders: Set<TransactionId>, mode: Mode, owner: TransactionId) -> Mode {
-  if holders.has(owner) { mode } else { :unlocked }
+spec fn Lock.mode_of(self, owner: TransactionId) -> Mode {
+  if @holders.has(owner) { @mode } else { :unlocked }
 }
 
 // `swept` says who has the key as part of a span.
@@ -316,6 +314,21 @@ fn Lock.grant(edit self, edit waiting: Queue, swept: SpanLock?) -> List<Request>
 
   var granted = List<Request>()
   while waiting.oldest() is some(request) and @admit(request, swept) {
+    invariant is_oldest_first(granted)
+    invariant every done in granted {
+      (old waiting).has(done) and @mode_of(done.owner) == done.mode and admits(swept, done)
+    }
+
+    invariant every done in granted {
+      every other: Request {
+        if waiting.has(other) { done.owner < other.owner }
+      }
+    }
+
+    invariant every other: Request {
+      waiting.has(other) == ((old waiting).has(other) and not granted.has(other))
+    }
+
     waiting.remove(request.owner)
     granted.push(request)
   }

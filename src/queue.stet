@@ -24,6 +24,8 @@ pub fn Queue.add(edit self, request: Request) {
 
   claim every other: Request { @has(other) == ((old self).has(other) or other == request) }
 
+  prove not @has(Request { ..request, mode: :shared })
+    and not @has(Request { ..request, mode: :exclusive })
   edit line = if request.mode is :exclusive { @writers } else { @readers }
   line.add(request.owner)
 }

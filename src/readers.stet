@@ -5,19 +5,23 @@ import ./locks { TransactionId }
 // It's never empty. The same readers always make the same tree, so `==` finds stretches to join.
 pub type Readers = one(TransactionId) | several(Frozen<Fork>)
 
+// The bound is that of the Map of running transactions, and shows that a list has room for them.
+pub type Count = Int where 1 <= it < 1 << 32
+
 // It divides its readers at the highest bit in which their ids differ, so it's at most 64 deep.
 // `size` comes first to make `==` quick.
 pub type Fork {
-  size: Size,
+  size: Count,
   oldest: TransactionId,
   youngest: TransactionId,
   older: Readers,
   younger: Readers,
 }
+  claim @size == @older.size() + @younger.size()
   claim @oldest == @older.oldest() and @youngest == @younger.youngest()
-  claim @older.youngest() < @younger.oldest()
+  claim @oldest <= @older.youngest() < @younger.oldest() <= @youngest
 
-pub fn Readers.size(self) -> Size {
+pub fn Readers.size(self) -> Count {
   match self {
     :one(_) => 1
     :several(fork) => fork.size
@@ -64,11 +68,13 @@ pub fn Readers.has(self, id: TransactionId) -> Bool {
 pub fn Readers.is_only(self, id: TransactionId) -> Bool {
   claim result == every other: TransactionId { other == id or not @includes(other) }
 
+  prove @includes(@oldest()) and @includes(@youngest())
   @oldest() == id and @youngest() == id
 }
 
 pub fn Readers.plus(self, id: TransactionId) -> Readers {
   claim every other: TransactionId { result.includes(other) == (@includes(other) or other == id) }
+  claim result.oldest() == min(@oldest(), id) and result.youngest() == max(@youngest(), id)
 
   width = distance(@oldest(), @youngest())
   if id < @oldest() and (self is :one(_) or distance(id, @oldest()) > width) {
@@ -94,6 +100,10 @@ pub fn Readers.minus(self, id: TransactionId) -> Readers? {
     (result is some(rest) and rest.includes(other)) == (@includes(other) and other != id)
   }
 
+  claim if result is some(rest) {
+    @oldest() <= rest.oldest() and rest.youngest() <= @youngest() and rest.size() <= @size()
+  }
+
   :several(fork) = self else return if @oldest() == id { none } else { self }
   if id <= fork.older.youngest() {
     joined(fork.older.minus(id) else return fork.younger, fork.younger)
@@ -104,6 +114,8 @@ pub fn Readers.minus(self, id: TransactionId) -> Readers? {
 
 // Adds all but one of them to a list, oldest first.
 pub fn Readers.list_others(self, left_out: TransactionId, edit ids: List<TransactionId>) {
+  proved require ids.size + @size() < 1 << 32
+  claim ids.size <= old ids.size + @size()
   claim every id: TransactionId {
     ids.has(id) == ((old ids).has(id) or (@includes(id) and id != left_out))
   }

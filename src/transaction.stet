@@ -49,9 +49,13 @@ spec fn leads_back(savepoints: [Savepoint], holds: Holds) -> Bool {
 
 // Whether a savepoint's overwritten values lead back to its variables from these.
 spec fn restores(point: Savepoint, later: [Int]) -> Bool {
-  point.variables.size == later.size and every slot in 0..later.size {
-    point.variables[slot] == (point.overwritten.get(slot) else later[slot])
-  }
+  point.variables.size == later.size
+    and (every slot: Size {
+      if point.overwritten.get(slot) is not none { slot < later.size }
+    })
+    and every slot in 0..later.size {
+      point.variables[slot] == (point.overwritten.get(slot) else later[slot])
+    }
 }
 
 spec fn restores_each(savepoints: [Savepoint], variables: [Int]) -> Bool {
@@ -371,10 +375,12 @@ pub fn Transaction.rewind(edit self, index: Size) -> Undone {
     }
 
     invariant undone.explains(old @holds, @holds)
+    invariant @variables
+      == if later == @savepoints.size { old @variables } else { @savepoints[later].variables }
 
     undo = @savepoints[later].undo
     @holds.restore(undo)
-    for slot, value in @savepoints[later].overwritten { @variables[slot] = value }
+    restore_variables(edit @variables, @savepoints[later].overwritten)
     undone.keys.append(undo.keys.keys())
     undone.spans.merge(undo.spans, (_, mode) => mode)
   }
@@ -385,6 +391,28 @@ pub fn Transaction.rewind(edit self, index: Size) -> Undone {
   (@position, @steps) = (target.position, target.steps)
   @printed.truncate(target.printed_count)
   undone
+}
+
+fn restore_variables(edit variables: List<Int>, earlier: Map<Size, Int>) {
+  proved require every slot, _ in earlier { slot < variables.size }
+  claim variables.size == old variables.size
+  claim every slot in 0..variables.size {
+    variables[slot] == (earlier.get(slot) else (old variables)[slot])
+  }
+
+  for slot, value in earlier {
+    invariant variables.size == old variables.size
+    invariant every other in 0..variables.size {
+      variables[other]
+        == if _rest.has(other) {
+          (old variables)[other]
+        } else {
+          earlier.get(other) else (old variables)[other]
+        }
+    }
+
+    variables[slot] = value
+  }
 }
 
 // The harm to rule out is a victim that loses its work and still blocks the other transaction.
