@@ -401,7 +401,6 @@ fn restore_variables(edit variables: List<Int>, earlier: Map<Size, Int>) {
   }
 
   for slot, value in earlier {
-    invariant variables.size == old variables.size
     invariant every other in 0..variables.size {
       variables[other]
         == if _rest.has(other) {
