@@ -29,6 +29,8 @@ None.
 14. Apart from opening, creating and compacting the log, a run with `--group N` waits for the disk at
     most once for every N commits that write, and once more at its end.
 15. A script does the same, and reports the same lines and columns, whichever line ends it has.
+16. Twice the job takes about twice as long, whether it's a longer session, more stretches locked, a
+    longer queue or a larger crowd. README.md names the exceptions.
 
 ## Other rules
 - A deadlock is one circle, and the oldest is spared in the circle that's being broken. So a victim

@@ -55,7 +55,7 @@ type Lock { mode: Mode = :shared, holders: Set<TransactionId> = Set() }
 // weakening. Nobody queues for a span: `sweep` takes what's free of it, and says where to queue.
 pub type LockTable {
   locks: Map<Key, Lock> = Map(),
-  // for just those of its keys that somebody is waiting for
+  // Only the keys that somebody is waiting for have a queue.
   pub readonly queues: Map<Key, Queue> = Map(),
   spans: SpanMap<SpanLock> = SpanMap.new(),
   // The keys of `locks` in order, and those of them that a writer has asked for.

@@ -104,7 +104,7 @@ fn Engine.waiters_for(self, id: TransactionId, edit effort: Int) -> List<Transac
 }
 
 // Returns the keys whose queues a transaction could hold up: its own, or else all that have a
-// queue, whichever are fewer. It's none if those are more than the limit.
+// queue, if it has spans or those are fewer. It's none if they're more than the limit.
 fn Engine.keys_to_check(self, id: TransactionId, limit: Int) -> List<Key>? {
   claim if result is some(keys) {
     every key: Key, request: Request {

@@ -16,8 +16,8 @@ numbered='function numbered(line,  parts, count, text, i, at) {
 }'
 
 # Takes a job's name, a size and any options, and reads awk statements that print its script for a
-# size n. The job is run at that size and at 16 times it, which may take 48 times the processor's time
-# and a second more, up to 30 s. Time that grew with the square would be 256 times as long.
+# size n. The job is run at that size and at 16 times it, which may take 48 times the processor's
+# time and 2 s more, up to 30 s. Time that grew with the square would be 256 times as long.
 grows() {
   name=$1 size=$2
   shift 2
