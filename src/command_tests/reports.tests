@@ -128,3 +128,31 @@ test "more savepoints lose less, and a seed repeats its run" with scenarios {
     expect seeded != run_command("compare db interest --seed 6")
   })
 }
+
+test "the steps that a victim kept aren't counted again if it's rewound further" with scenarios {
+  text = `
+    session a { write z = 1; for i in 1 to 20 {} write k = 1 }
+    session b { for i in 1 to 21 {} write k = 2; write p = 2 }
+    session c { for i in 1 to 10 {} write p = 3; write k = 3; write z = 3 }
+    `
+  with_tool(() => {
+    expect run_command("run db -", input: text) == printed(`
+      deadlock: a waits for c on k, c waits for a on z
+        a is the oldest
+        c rewinds to line 3, and loses 1 of 13 steps
+      a committed 2 writes after 23 steps
+      deadlock: b waits for c on p, c waits for b on k
+        b is the oldest
+        c rewinds to line 3, and loses 1 of 12 steps
+      b committed 2 writes after 24 steps
+      c committed 3 writes after 14 steps
+      63 steps, 2 deadlocks: 3 committed, 0 aborted, 0 failed
+      rewinds lost 2 steps where restarting the same victims would have lost 13: 11 steps saved
+      `)
+    expect run_command("compare db -", input: text) == printed(`
+      with rewinds:  63 steps, 2 deadlocks: 3 committed, 0 aborted, 0 failed
+      with restarts: 74 steps, 1 deadlock: 3 committed, 0 aborted, 0 failed
+      rewinds lost 2 steps and full restarts lost 13: 11 steps saved
+      `)
+  })
+}

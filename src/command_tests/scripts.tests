@@ -126,3 +126,37 @@ test "a loop's variable can be set around it, be in its bounds and serve a later
       `)
   })
 }
+
+test "numbers round toward 0 and never wrap, and keys are shown in order" with scenarios {
+  text = `
+    session a {
+      print -7 / 2, -7 % 2, 7 % -2, not 1 < 2 or 3 > 2
+      write seat[10] = 1; write seat[9][1] = 2; write seat[-1] = 3; write seat = 4; commit
+      write seat[9] = 5
+      top = 9223372036854775807; write seat[10] = top + 1
+    }
+    session b after 50 { for n of seat { read x = seat[n]; print n, x } }
+    `
+  with_tool(() => {
+    expect run_command("run db -", input: text) == CommandResult {
+      exit_code: 1,
+      stdout: `
+        a: -3 -1 1 1
+        a committed 4 writes after 6 steps
+        a failed at line 5: a number doesn't fit in 64 bits
+        b: -1 3
+        b: 10 1
+        b committed 0 writes after 7 steps
+        15 steps, 0 deadlocks: 2 committed, 0 aborted, 1 failed
+
+        `,
+    }
+
+    expect run_command("show db") == printed(`
+      seat = 4
+      seat[-1] = 3
+      seat[9][1] = 2
+      seat[10] = 1
+      `)
+  })
+}
