@@ -153,15 +153,20 @@ pub fn Engine.new(programs: [Program], settings: Settings, committed: Values) ->
 // Runs a whole script on a copy of the data.
 pub fn rehearse(programs: [Program], settings: Settings, take values: Values) -> Totals {
   var engine = Engine.new(programs, settings, values)
-  while not engine.is_finished() {
-    for event in engine.turn(values) {
-      if event is :ended(Ending { outcome: :committed(changes), .. }) {
-        keys.apply(edit values, changes)
-      }
+  while not engine.is_finished() { _ = engine.rehearse_turn(edit values) }
+  engine.totals
+}
+
+// Takes a turn, and applies any commit to data that's only in memory.
+pub fn Engine.rehearse_turn(edit self, edit values: Values) -> List<Event> {
+  events = @turn(values)
+  for event in events {
+    if event is :ended(Ending { outcome: :committed(changes), .. }) {
+      keys.apply(edit values, changes)
     }
   }
 
-  engine.totals
+  events
 }
 
 pub fn Engine.is_finished(self) -> Bool { @running.is_empty() and @not_joined.is_empty() }

@@ -8,13 +8,10 @@ fn run(text: Str, savepoint_limit: Size = 16) -> Run {
   var engine = Engine.new(programs, Settings { savepoint_limit }, Values())
   var values = Values(), log = List<Text>()
   while not engine.is_finished() {
-    for event in engine.turn(values) {
+    for event in engine.rehearse_turn(edit values) {
       match event {
         :deadlock(broken) => log.push("{broken.names[broken.victim]} rewinds to line {broken.line}")
-        :ended(ending) => {
-          if ending.outcome is :committed(changes) { keys.apply(edit values, changes) }
-          log.push(([ending.session] + ending.printed).join(" "))
-        }
+        :ended(ending) => log.push(([ending.session] + ending.printed).join(" "))
       }
     }
   }
@@ -206,12 +203,11 @@ test "a run is the same as its transactions one after another" {
     while not engine.is_finished() {
       turns += 1
       expect turns < max_turns
-      for event in engine.turn(values) {
+      for event in engine.rehearse_turn(edit values) {
         :ended(ending) = event else continue
         expected = serial.run_transaction(ending.session)
         expect ending.printed == expected.printed
         expect model_end(ending.outcome) == expected.end
-        if ending.outcome is :committed(changes) { keys.apply(edit values, changes) }
         expect Map.of_pairs(values.map((key, value) => (key.indexes[0], value))) == serial.values
       }
     }
@@ -462,12 +458,10 @@ fn audit(seed: Int, has_key_loops: Bool, edit coverage: Coverage) {
     }
 
     var victims = List<TransactionId>()
-    for event in engine.turn(values) {
+    for event in engine.rehearse_turn(edit values) {
       match event {
-        :ended(ending) => match ending.outcome {
-          :committed(changes) => keys.apply(edit values, changes)
-          :aborted => {}
-          :failed(_, fault) => coverage.count_failure(fault, states, engine)
+        :ended(ending) => if ending.outcome is :failed(_, fault) {
+          coverage.count_failure(fault, states, engine)
         }
         :deadlock(broken) => {
           check_deadlock(broken, edit waiting, edit copies, edit restarts, edit coverage)
@@ -567,11 +561,7 @@ test "looking backward rules out a circle just where there's none, if it has the
         }
       }
 
-      for event in engine.turn(values) {
-        if event is :ended(Ending { outcome: :committed(changes), .. }) {
-          keys.apply(edit values, changes)
-        }
-      }
+      _ = engine.rehearse_turn(edit values)
     }
   }
 

@@ -76,16 +76,11 @@ fn Draft.add_setting(edit self, before: Str, after: Str) -> Text {
   name
 }
 
-fn mistake_in(text: Str) -> Text? {
-  _ = script.parse(text) catch e { return "{e.line}:{e.column}: {e.message}" }
-  none
-}
-
 test "a script is refused just where a loop's body first sets its variable" {
   var refused = 0
   for seed in 0..1000 {
     draft = draw(seed)
-    expect mistake_in(draft.lines.join("\n")) == draft.first_mistake
+    expect script.mistake(draft.lines.join("\n")) == draft.first_mistake
     refused += Int(draft.first_mistake is not none)
   }
 
@@ -123,9 +118,8 @@ test "every loop runs its body once for each value, in order, through commits an
     var values = Values(), loops = Map<Text, List<Rounds>>()
     while not sessions.is_finished() {
       expect sessions.totals.steps < 100_000
-      for event in sessions.turn(values) {
+      for event in sessions.rehearse_turn(edit values) {
         :ended(ending) = event else continue
-        if ending.outcome is :committed(changes) { keys.apply(edit values, changes) }
         edit open = loops.get_or_insert(ending.session, [])
         for line in ending.printed { follow(edit open, line) }
       }

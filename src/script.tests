@@ -7,9 +7,9 @@ const every_statement = `
   session b {}
   `
 
-fn mistake(text: Str) -> Text {
+pub fn mistake(text: Str) -> Text? {
   _ = parse(text) catch e { return "{e.line}:{e.column}: {e.message}" }
-  "none"
+  none
 }
 
 fn target(action: Action) -> Size? {
@@ -28,7 +28,7 @@ test "blocks become jumps" {
 }
 
 test "a mistake is reported where it is" {
-  expect mistake("") == "none"
+  expect mistake("") is none
   expect mistake("x = 1") == "1:1: expected `session`"
   expect mistake("session a \{}\nsession a \{}") == "2:1: there's already a session `a`"
   expect mistake("session a \{\n  x = 1\n") == "3:1: expected `}`"
@@ -38,7 +38,8 @@ test "a mistake is reported where it is" {
   expect mistake("session a \{ print \"a\n\" }") == "1:21: expected a closing quote"
   expect mistake("session a \{ for i in 1..3 \{} }") == "1:23: expected `to`"
   expect mistake("session a \{ else \{} }") == "1:13: expected a statement, but found `else`"
-  expect mistake("session a \{" + "if 1 \{".repeat(100_000)).ends_with("this is nested too deeply")
+  expect mistake("session a \{" + "if 1 \{".repeat(100_000)) is some(message)
+    and message.ends_with("this is nested too deeply")
 }
 
 test "a loop's body can't set its variable" {
@@ -57,7 +58,7 @@ test "a loop's body can't set its variable" {
 }
 
 test "a loop's variable can name a key, and a missing comma doesn't set it" {
-  expect mistake("session a \{ for i in 1 to 3 \{ write i = i; read x = i; delete i } }") == "none"
+  expect mistake("session a \{ for i in 1 to 3 \{ write i = i; read x = i; delete i } }") is none
   expect mistake("session a \{ for i in 1 to 3 \{ print 1 i } }") == "1:41: expected `=`"
 }
 
@@ -87,7 +88,7 @@ table LineEnd | text: Str {
 }
 
 // The code has each statement's line, and a mistake has its line and column.
-fn compiled(text: Str) -> (List<Program>, Text) {
+fn compiled(text: Str) -> (List<Program>, Text?) {
   (parse(text) catch _ { [] }, mistake(text))
 }
 
