@@ -2,6 +2,7 @@
 # Reads a database while the built program, $PROGRAM, keeps compacting its log, and then kills the
 # program. It starts in an empty folder.
 set -eu
+. "$(dirname "$0")/helpers.sh"
 
 # Each commit sets 200 keys to one number. Their long name makes about every tenth one compact.
 name=$(printf '%02000d' 0 | tr 0 k)
@@ -28,9 +29,7 @@ echo "session a { for i in 1 to 200 { write $name[i] = 0 } }" | "$PROGRAM" run d
 seen=0
 for _ in 1 2 3 4 5 6 7 8 9 10; do
   echo "churn: $seen" > out
-  "$PROGRAM" run db churn --quiet >> out &
-  runner=$!
-  trap 'kill -9 "$runner" 2> /dev/null || true' EXIT
+  start_run db churn --quiet
 
   # Each `show` sees one whole commit, which is no older than the last that was reported.
   goal=$((seen + 30))
@@ -41,9 +40,7 @@ for _ in 1 2 3 4 5 6 7 8 9 10; do
     [ "$seen" -ge "$last" ]
   done
 
-  kill -9 "$runner"
-  wait "$runner" || true
-  trap - EXIT
+  kill_run
 
   # Every commit that was reported is there, and perhaps the one that was under way.
   last=$(reported)

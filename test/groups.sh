@@ -1,6 +1,7 @@
 #!/bin/sh
 # Runs the built program, $PROGRAM, with commits in groups. It starts in an empty folder.
 set -eu
+. "$(dirname "$0")/helpers.sh"
 
 # A commit for each of 200,000 accounts, in groups that compact the log and in one that never fills.
 echo 'session setup { for i in 1 to 200000 { write account[i] = 500 } }' > setup
@@ -22,20 +23,9 @@ session counter {
   for i in 1 to 500000000 { write a = i; write b = i; print i; commit }
 }
 END
-"$PROGRAM" run db count --quiet --group 70 > out &
-runner=$!
-trap 'kill -9 "$runner" 2> /dev/null || true' EXIT
-
-tries=0
-until grep -qx 'counter: 700' out; do
-  tries=$((tries + 1))
-  [ "$tries" -lt 600 ] || { echo 'the run made no progress'; exit 1; }
-  sleep 0.1
-done
-
-kill -9 "$runner"
-wait "$runner" || true
-trap - EXIT
+start_run db count --quiet --group 70
+await_line 'counter: 700'
+kill_run
 
 # Only whole groups are there: each that was reported, and perhaps the one that was under way.
 reported=$(wc -l < out)

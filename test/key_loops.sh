@@ -1,6 +1,8 @@
 #!/bin/sh
 # Runs large loops over keys through the built program, $PROGRAM. It starts in an empty folder.
 set -eu
+. "$(dirname "$0")/helpers.sh"
+. "$(dirname "$0")/jobs.sh"
 
 # Runs a script with any options, and checks that it prints this line. Each takes seconds, and would
 # take minutes or hours if its time went by the gaps, or by the square of the keys.
@@ -11,9 +13,6 @@ check() {
     { echo "too slow, or failed: $line $*"; exit 1; }
   grep -qxF -- "$line" out || { echo "expected '$line', but got: $(tail -n 5 out)"; exit 1; }
 }
-
-# Prints how many keys a database has, and their sum.
-census() { "$PROGRAM" show "$1" | awk '{ sum += $3 } END { print NR, sum }'; }
 
 check bank 'setup: 1000000' <<'END'
 session setup { for i in 1 to 1000000 { write account[1000000000 + i * 8999] = 100 } print i }
@@ -82,10 +81,6 @@ done
 check entries 'open: 200000' <<'END'
 session open { for i in 1 to 200000 { for d in 1 to 3 { write entry[i][d] = 1 } } print i }
 END
-awk 'BEGIN {
-  print "session purge {"
-  for (i = 1; i <= 200000; i++)
-    printf "for d of entry[%d] exclusive { delete entry[%d][d] } commit\n", i, i
-  print "}"
-}' | check entries '1,600,000 steps, 0 deadlocks: 200,000 committed, 0 aborted, 0 failed' --group 500
+purge 200000 commit |
+  check entries '1,600,000 steps, 0 deadlocks: 200,000 committed, 0 aborted, 0 failed' --group 500
 [ -z "$("$PROGRAM" show entries)" ]

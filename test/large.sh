@@ -1,13 +1,11 @@
 #!/bin/sh
 # Runs large scripts through the built program, $PROGRAM. It starts in an empty folder.
 set -eu
+. "$(dirname "$0")/helpers.sh"
 
 expect_text() {
   grep -qF -- "$2" "$1" || { echo "expected '$2' in $1, but got: $(tail -n 5 "$1")"; exit 1; }
 }
-
-# Prints how many keys a database has, and their sum.
-census() { "$PROGRAM" show "$1" | awk '{ sum += $3 } END { print NR, sum }'; }
 
 # Two transactions cover a million keys from opposite ends. Their commits force a checkpoint.
 cat > sweep <<'END'

@@ -1,6 +1,7 @@
 #!/bin/sh
 # Runs long queues for one key through the built program, $PROGRAM. It starts in an empty folder.
 set -eu
+. "$(dirname "$0")/jobs.sh"
 
 "$PROGRAM" run db - < /dev/null
 
@@ -23,19 +24,13 @@ own='read n = own[id] exclusive'
 queue "$own; $reader" "$own; if id % 2 { $reader } else { $writer }" "$own; x = 0; $reader"
 
 # A plain queue for one key would take minutes if the time grew with the square of its length.
-awk 'BEGIN {
-  for (i = 1; i <= 200000; i++) print "session s" i " { read t = till exclusive; write till = t + 1 }"
-}' | timeout 90 "$PROGRAM" run db - --quiet --group 500 > out || { echo "too slow: till"; exit 1; }
+till_queue 200000 |
+  timeout 90 "$PROGRAM" run db - --quiet --group 500 > out || { echo "too slow: till"; exit 1; }
 [ "$("$PROGRAM" show db)" = 'till = 200000' ]
 
-# Reports sweep the accounts that tellers wait for. The tellers have read a fee that one writer waits
-# for, and more readers queue behind that writer.
+# One writer in a crowd of 9,000 sessions.
 echo 'session open { for i in 1 to 100 { write account[i] = 100 } }' | "$PROGRAM" run bank -
-awk -v n=3000 'BEGIN {
-  for (i = 1; i <= n; i++) print "session r" i " { for n of account { read b = account[n] } }"
-  for (i = 1; i <= n; i++) print "session t" i " { read f = fee; for j in 1 to 100 {}",
-    "n = " i " % 10 + 1; read b = account[n] exclusive; write account[n] = b - f }"
-  print "session boss { for j in 1 to 110 {} write fee = 3 }"
-  for (i = 1; i <= n; i++) print "session q" i " { for j in 1 to 120 {} read f = fee }"
-}' | timeout 90 "$PROGRAM" run bank - --quiet --group 500 > out || { echo "too slow: fee"; exit 1; }
+crowd 3000 100 10 'for n of account { read b = account[n] }' \
+  'n = N % 10 + 1; read b = account[n] exclusive; write account[n] = b - f' '' |
+  timeout 90 "$PROGRAM" run bank - --quiet --group 500 > out || { echo "too slow: fee"; exit 1; }
 grep -qxF '1,284,112 steps, 0 deadlocks: 9,001 committed, 0 aborted, 0 failed' out
