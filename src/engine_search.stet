@@ -1,6 +1,71 @@
-// Searches backward from a transaction, through those that wait for it. Few usually do, even when
-// there's a crowd ahead of it, and then that crowd needn't be searched for a circle.
+// Finds the circles that pass through a waiting transaction.
 part of engine
+
+// Returns circles through a waiter. Each is a shortest one without the victims of those before it.
+fn Engine.circles_through(self, waiter: TransactionId) -> List<List<TransactionId>> {
+  // If there's any circle through it, one is found.
+  claim every chain: List<TransactionId> {
+    if result.is_empty() and chain.first() == waiter { not @is_circle(chain) }
+  }
+
+  var circles = List<List<TransactionId>>(), victims = Set<TransactionId>()
+  loop {
+    invariant if circles.is_empty() { victims.is_empty() }
+
+    found = deadlock.find_circle(
+      waiter,
+      id => if victims.has(id) { [] } else { @blockers_of(id) },
+      id => if victims.has(id) { none } else { @exclusive_key_of(id) },
+      id => if @running[id].state is :wants(key, mode) {
+        @locks.count_blockers(key, mode)
+      } else {
+        1
+      },
+      // Looking backward costs several times as much for each key or transaction.
+      effort => @rules_out_circle(waiter, effort / 8),
+    )
+
+    circle = found else return circles
+    (_, members) = @assess_circle(circle)
+    victim = deadlock.choose_victim(members) else panic("the youngest holds a contested lock")
+    victims.add(victim.id)
+    circles.push(circle)
+  }
+}
+
+fn Engine.is_circle(self, members: [TransactionId]) -> Bool {
+  claim result
+    == every at in 0..members.size { @blockers_of(members[at]).has(next_in(members, at)) }
+
+  for at, id in members {
+    if not @blockers_of(id).has(members[(at + 1) % members.size]) { return false }
+  }
+
+  true
+}
+
+fn Engine.blockers_of(self, waiter: TransactionId) -> List<TransactionId> {
+  claim every other, _ in @running { result.has(other) == waits_for(@running, waiter, other) }
+  claim if @running.get(waiter)?.state is some(:wants(key, :exclusive)) {
+    every other: TransactionId {
+      result.has(other) == (other != waiter and @locks.held_mode(key, other) is not :unlocked)
+    }
+  }
+
+  match @running[waiter].state {
+    :ready => []
+    :gave_way(blocker) => [blocker]
+    :wants(key, mode) => {
+      request = Request { owner: waiter, mode }
+      @locks.conflicting_holders(key, request) + @locks.waiters_ahead(key, request)
+    }
+  }
+}
+
+// The key that a transaction is waiting to have exclusively.
+fn Engine.exclusive_key_of(self, id: TransactionId) -> Key? {
+  if @running.get(id)?.state is some(:wants(key, :exclusive)) { key } else { none }
+}
 
 // Whether it can be shown, by looking at about this many keys and transactions, that no circle
 // passes through this one.
