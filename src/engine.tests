@@ -510,6 +510,60 @@ test "with loops over keys too, each sweep and each deadlock of a random run kee
   expect coverage.kept_locks > 20 and coverage.new_locks > 20 and coverage.failed_with_waiters > 20
 }
 
+// Returns an engine with the transactions 0 to 7, given pairs of a transaction and a key's index.
+// The holders share their keys, and the writers are waiting for theirs.
+fn stalled(holders: [(Int, Int)], writers: [(Int, Int)]) -> Engine {
+  var engine = Engine.new([], Settings { savepoint_limit: 0 }, Values())
+  for _ in 0..8 { engine.begin(0, Transaction.new(0, [], 0)) }
+  for (id, index) in holders {
+    _ = engine.request_lock(TransactionId(id), probe(index), :shared, Values())
+  }
+
+  for (id, index) in writers {
+    engine.running[TransactionId(id)].state = :wants(probe(index), :exclusive)
+    engine.locks.request(probe(index), Request { owner: TransactionId(id), mode: :exclusive })
+  }
+
+  engine
+}
+
+// Returns the waiters of the circle through 0, in a graph of (waiter, blocker) pairs.
+fn circle_in(edges: [(Int, Int)]) -> List<Int>? {
+  engine = stalled(
+    holders: edges.map(((waiter, blocker)) => (blocker, waiter)),
+    writers: Set.of(edges.map(edge => edge.0)).map(waiter => (waiter, waiter)),
+  )
+
+  var effort = Effort {}
+  found = try engine.find_circle(TransactionId(0), Set(), edit effort)
+  found.map(id => Int(id))
+}
+
+test "the shortest circle through the start is found" {
+  expect circle_in([(0, 1), (1, 2), (2, 0)]) == [0, 1, 2]
+  expect circle_in([(0, 1), (1, 2), (2, 0), (0, 3), (3, 0)]) == [0, 3]
+  expect circle_in([(0, 1), (0, 2), (1, 3), (2, 3)]) is none
+  expect circle_in([(0, 1), (1, 2), (2, 1)]) is none
+}
+
+// 0 waits for the writers 1 to 6, who take turns between two keys that 7 holds.
+test "a key's holders are listed once, wherever its writers come in the search" {
+  writers = [1, 2, 3, 4, 5, 6]
+  engine = stalled(
+    holders: writers.map(id => (id, 9)) + [(7, 0), (7, 1)],
+    writers: writers.map(id => (id, id % 2)) + [(0, 9)],
+  )
+
+  var effort = Effort {}
+  expect engine.find_circle(TransactionId(0), Set(), edit effort) is none
+  expect effort.spent == [0, 1, 2, 7].sum(id => engine.count_blockers(TransactionId(id)))
+}
+
+test "the search looks backward each time that its effort doubles" {
+  var effort = Effort {}
+  expect [16, 1, 17, 1, 765].map(count => effort.spend(count)) == [none, 2, none, 4, 100]
+}
+
 fn Engine.is_in_circle(self, start: TransactionId) -> Bool {
   var ahead = @running.keys().filter(id => @is_behind(start, id))
   while @running.keys()
@@ -543,7 +597,7 @@ fn Engine.begin_next_wait(edit self, values: Values) -> Bool {
 }
 
 // Random runs are too small for the engine to look backward much by itself.
-test "looking backward rules out a circle just where there's none, if it has the effort" {
+test "looking backward rules out a circle just where there's none, if it has the budget" {
   var circles = 0, given_up = 0
   for seed in 0..200 {
     programs = script.parse(model.generate(seed, seed % 4 >= 2).text)

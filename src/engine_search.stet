@@ -1,5 +1,27 @@
 // Finds the circles that pass through a waiting transaction.
+//
+// `find_circle` searches forward, through those that it waits for, and that alone decides which
+// circle is found. But a crowd ahead of it would make each wait slow. So from time to time,
+// `rules_out_circle` looks backward, through those that wait for it. They're usually few, and if it
+// isn't among them, the forward search can stop. `Effort` keeps the two in step.
 part of engine
+
+// How many blockers have been listed in the search from one wait. The first look backward comes
+// once that's over 16, so most waits need none.
+type Effort { spent: Int = 0, spent_at_last_look: Int = 8 }
+
+// Looking backward costs several times as much for each key or transaction.
+const backward_cost = 8
+
+// Counts a list of blockers that's about to be made. If the effort has doubled since the last look
+// backward, this returns the budget for another. All of the looks together then cost about as much
+// as the forward search, so a wait costs about as much as its cheaper side.
+fn Effort.spend(edit self, blocker_count: Int) -> Int? {
+  @spent += blocker_count
+  if @spent <= 2 * @spent_at_last_look { return none }
+  @spent_at_last_look = @spent
+  @spent / backward_cost
+}
 
 // Returns circles through a waiter. Each is a shortest one without the victims of those before it.
 fn Engine.circles_through(self, waiter: TransactionId) -> List<List<TransactionId>> {
@@ -8,29 +30,135 @@ fn Engine.circles_through(self, waiter: TransactionId) -> List<List<TransactionI
     if result.is_empty() and chain.first() == waiter { not @is_circle(chain) }
   }
 
-  var circles = List<List<TransactionId>>(), victims = Set<TransactionId>()
+  var circles = List<List<TransactionId>>(), victims = Set<TransactionId>(), effort = Effort {}
   loop {
     invariant if circles.is_empty() { victims.is_empty() }
 
-    found = deadlock.find_circle(
-      waiter,
-      id => if victims.has(id) { [] } else { @blockers_of(id) },
-      id => if victims.has(id) { none } else { @exclusive_key_of(id) },
-      id => if @running[id].state is :wants(key, mode) {
-        @locks.count_blockers(key, mode)
-      } else {
-        1
-      },
-      // Looking backward costs several times as much for each key or transaction.
-      effort => @rules_out_circle(waiter, effort / 8),
-    )
-
-    circle = found else return circles
+    circle = @find_circle(waiter, victims, edit effort) else return circles
     (_, members) = @assess_circle(circle)
     victim = deadlock.choose_victim(members) else panic("the youngest holds a contested lock")
     victims.add(victim.id)
     circles.push(circle)
   }
+}
+
+// Returns a shortest circle that begins with `start`, and has none of those that are left out. Each
+// member waits for the next, and the last for the first.
+fn Engine.find_circle(
+  self,
+  start: TransactionId,
+  left_out: Set<TransactionId>,
+  edit effort: Effort,
+) -> List<TransactionId>? {
+  claim if result is some(circle) {
+    circle.first() == start and closes(@running, circle, left_out)
+  }
+
+  // If there's any such circle, it finds one.
+  claim every chain: List<TransactionId> {
+    if result is none and chain.first() == start { not closes(@running, chain, left_out) }
+  }
+
+  // This is a breadth-first search, and the map's order is its queue.
+  var reached_from = Map<TransactionId, TransactionId>(), waiter = start, visited = 0
+  var listed_keys = Set<Key>()
+  loop {
+    invariant not reached_from.has(start) and 0 <= visited <= reached_from.size
+    invariant waiter == if visited == 0 { start } else { reached_from.key_at(visited - 1) }
+    invariant every id, from in reached_from {
+      @running.has(from)
+        and not left_out.has(from)
+        and (from == start or reached_from.has(from))
+        and if @running.has(id) { waits_for(@running, from, id) }
+    }
+
+    invariant if visited > 0 {
+      left_out.has(start) or has_reached(@running, start, reached_from)
+    }
+
+    invariant every at in 0..visited - 1 {
+      left_out.has(reached_from.key_at(at))
+        or has_reached(@running, reached_from.key_at(at), reached_from)
+    }
+
+    invariant every id: TransactionId {
+      if @running.get(id)?.state is some(:wants(key, :exclusive)) and listed_keys.has(key) {
+        has_reached(@running, id, reached_from)
+      }
+    }
+
+    // A key's writers all wait for the same holders, so those are listed for just the first of
+    // them. The start doesn't count, as it may be a holder too, and isn't in its own list.
+    is_skipped = left_out.has(waiter)
+      or (visited > 0
+        and @running[waiter].state is :wants(key, :exclusive)
+        and not listed_keys.put(key))
+    if not is_skipped {
+      if effort.spend(@count_blockers(waiter)) is some(budget)
+          and @rules_out_circle(start, budget) {
+        return none
+      }
+
+      blockers = @blockers_of(waiter)
+      if blockers.has(start) { return path_to(waiter, reached_from) }
+      reach(edit reached_from, blockers, waiter)
+    }
+
+    if visited == reached_from.size {
+      // No chain of waits leads out of the transactions that were reached.
+      prove every from, _ in reached_from {
+        left_out.has(from) or has_reached(@running, from, reached_from)
+      }
+
+      prove every chain: List<TransactionId> {
+        if chain.first() == start { not closes(@running, chain, left_out) }
+      } by {
+        stays_inside(chain, start, reached_from, chain.size)
+      }
+
+      return none
+    }
+
+    waiter = reached_from.key_at(visited)
+    visited += 1
+  }
+}
+
+// Adds the blockers that are new to the end of the search's queue.
+fn reach(
+  edit reached_from: Map<TransactionId, TransactionId>,
+  blockers: [TransactionId],
+  waiter: TransactionId,
+) {
+  claim every id: TransactionId {
+    reached_from.get(id)
+      == if blockers.has(id) and not (old reached_from).has(id) {
+        waiter
+      } else {
+        (old reached_from).get(id)
+      }
+  }
+
+  claim (old reached_from).entry_list().is_prefix_of(reached_from.entry_list())
+
+  for blocker in blockers { _ = reached_from.get_or_insert(blocker, waiter) }
+}
+
+fn path_to(
+  last: TransactionId,
+  reached_from: Map<TransactionId, TransactionId>,
+) -> List<TransactionId> {
+  claim result.last() == last and not reached_from.has(result[0])
+  claim every at in 1..result.size { reached_from.get(result[at]) == result[at - 1] }
+
+  var path: List<TransactionId> = [last]
+  while reached_from.get(path[path.size - 1]) is some(earlier) {
+    invariant every at in 1..path.size { reached_from.get(path[at - 1]) == path[at] }
+
+    path.push(earlier)
+  }
+
+  path.reversed()
 }
 
 fn Engine.is_circle(self, members: [TransactionId]) -> Bool {
@@ -62,21 +190,21 @@ fn Engine.blockers_of(self, waiter: TransactionId) -> List<TransactionId> {
   }
 }
 
-// The key that a transaction is waiting to have exclusively.
-fn Engine.exclusive_key_of(self, id: TransactionId) -> Key? {
-  if @running.get(id)?.state is some(:wants(key, :exclusive)) { key } else { none }
+// About how long that list would be, without making it.
+fn Engine.count_blockers(self, waiter: TransactionId) -> Int {
+  if @running[waiter].state is :wants(key, mode) { @locks.count_blockers(key, mode) } else { 1 }
 }
 
 // Whether it can be shown, by looking at about this many keys and transactions, that no circle
 // passes through this one.
-fn Engine.rules_out_circle(self, start: TransactionId, effort: Int) -> Bool {
+fn Engine.rules_out_circle(self, start: TransactionId, budget: Int) -> Bool {
   claim every chain: List<TransactionId> {
     if result and chain.first() == start {
       any at in 0..chain.size { not waits_for(@running, chain[at], next_in(chain, at)) }
     }
   }
 
-  var behind = Set.of([start]), visited = 0, left = effort
+  var behind = Set.of([start]), visited = 0, left = budget
   while visited < behind.size {
     invariant 0 <= visited <= behind.size and behind.has(start)
     invariant every at in 0..visited {
@@ -102,31 +230,9 @@ fn Engine.rules_out_circle(self, start: TransactionId, effort: Int) -> Bool {
   true
 }
 
-// If a set has all who wait for its members, and the start of a circle, it has the whole circle.
-proof fn stays_behind(
-  running: Transactions,
-  chain: [TransactionId],
-  behind: Set<TransactionId>,
-  from: Int,
-) {
-  require 0 <= from <= chain.size
-  claim if from < chain.size
-      and behind.has(chain[0])
-      and (every at in 0..chain.size { waits_for(running, chain[at], next_in(chain, at)) })
-      and (every id in behind {
-        every other: TransactionId {
-          if waits_for(running, other, id) { behind.has(other) }
-        }
-      }) {
-    behind.has(next_in(chain, from))
-  }
-
-  if from < chain.size { stays_behind(running, chain, behind, from + 1) }
-}
-
-// Returns those that wait for a transaction, or none if there isn't enough effort left to find
+// Returns those that wait for a transaction, or none if there isn't enough budget left to find
 // them.
-fn Engine.waiters_for(self, id: TransactionId, edit effort: Int) -> List<TransactionId>? {
+fn Engine.waiters_for(self, id: TransactionId, edit budget: Int) -> List<TransactionId>? {
   claim if result is some(waiters) {
     every other: TransactionId {
       if waits_for(@running, other, id) { waiters.has(other) }
@@ -134,9 +240,9 @@ fn Engine.waiters_for(self, id: TransactionId, edit effort: Int) -> List<Transac
   }
 
   current = @running[id]
-  effort -= 1 + current.victims.size
-  keys = try @keys_to_check(id, effort)
-  effort -= keys.size
+  budget -= 1 + current.victims.size
+  keys = try @keys_to_check(id, budget)
+  budget -= keys.size
   var waiters = current.victims.filter(victim => @running.get(victim)?.state == :gave_way(id))
   for at, key in keys {
     invariant every other: TransactionId {
@@ -151,8 +257,8 @@ fn Engine.waiters_for(self, id: TransactionId, edit effort: Int) -> List<Transac
       }
     }
 
-    queued = try @locks.waiters_for(key, id, effort)
-    effort -= queued.size
+    queued = try @locks.waiters_for(key, id, budget)
+    budget -= queued.size
     waiters.append(queued)
   }
 

@@ -1,4 +1,4 @@
-// The terms that the engine's claims use. None of this runs.
+// The terms that the engine's claims use, and their lemmas. None of this runs.
 part of engine
 
 // What a transaction's own work says that it has of a key. One that isn't running has nothing.
@@ -125,4 +125,70 @@ spec fn is_assessed(
     } else {
       member.rewind is none
     }
+}
+
+// Whether each member of a chain waits for the next, and the last for the first, and none is left
+// out.
+spec fn closes(
+  running: Transactions,
+  chain: [TransactionId],
+  left_out: Set<TransactionId>,
+) -> Bool {
+  every at in 0..chain.size {
+    not left_out.has(chain[at]) and waits_for(running, chain[at], next_in(chain, at))
+  }
+}
+
+// Whether a search has reached every transaction that this one waits for.
+spec fn has_reached(
+  running: Transactions,
+  waiter: TransactionId,
+  reached_from: Map<TransactionId, TransactionId>,
+) -> Bool {
+  every other, _ in running {
+    if waits_for(running, waiter, other) { reached_from.has(other) }
+  }
+}
+
+// A chain that begins at the start, and never steps outside what was reached, also ends there.
+proof fn stays_inside(
+  chain: [TransactionId],
+  start: TransactionId,
+  reached_from: Map<TransactionId, TransactionId>,
+  count: Int,
+) {
+  require 0 <= count <= chain.size
+  claim if count > 0
+      and chain[0] == start
+      and (every at in 0..chain.size {
+        if chain[at] == start or reached_from.has(chain[at]) {
+          reached_from.has(next_in(chain, at))
+        }
+      }) {
+    reached_from.has(next_in(chain, count - 1))
+  }
+
+  if count > 0 { stays_inside(chain, start, reached_from, count - 1) }
+}
+
+// If a set has all who wait for its members, and the start of a circle, it has the whole circle.
+proof fn stays_behind(
+  running: Transactions,
+  chain: [TransactionId],
+  behind: Set<TransactionId>,
+  from: Int,
+) {
+  require 0 <= from <= chain.size
+  claim if from < chain.size
+      and behind.has(chain[0])
+      and (every at in 0..chain.size { waits_for(running, chain[at], next_in(chain, at)) })
+      and (every id in behind {
+        every other: TransactionId {
+          if waits_for(running, other, id) { behind.has(other) }
+        }
+      }) {
+    behind.has(next_in(chain, from))
+  }
+
+  if from < chain.size { stays_behind(running, chain, behind, from + 1) }
 }
