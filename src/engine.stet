@@ -5,7 +5,7 @@
 import random
 import ./deadlock { Member, Rewind, Wait, next_in }
 import ./expressions { Fault }
-import ./holds { Hold, Holds, Undo, hold_in }
+import ./holds { Hold, Holds, hold_in }
 import ./interpreter
 import ./key_index { KeyIndex }
 import ./keys { Change, Key, Values }
@@ -13,6 +13,7 @@ import ./locks { LockTable, Mode, Request, TransactionId, are_compatible, has_sa
 import ./script { Program }
 import ./spans { Span }
 import ./transaction { Savepoint, Transaction, Undone, is_at, latest_freeing }
+import ./undo { Undo }
 
 part engine_locking, engine_search, engine_rewinding, engine_terms
 

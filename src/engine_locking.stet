@@ -30,7 +30,9 @@ fn Engine.request_lock(
   proved require @has_turn(id)
 
   edit waiter = @running[id]
-  if edit waiter.kept is some(kept) { kept.modes.note_key(key, waiter.work.holds) }
+  if edit waiter.kept is some(kept) {
+    kept.modes.keys.note(key, waiter.work.holds.keys.get(key) else holds.KeyHold {})
+  }
 
   request = Request { owner: id, mode }
   if @locks.try_lock(key, request) {

@@ -1,4 +1,4 @@
-// The locks and writes of one transaction, and the records that undo changes to them.
+// The locks and writes of one transaction.
 import ./keys { Key }
 import ./locks { Mode, stronger }
 import ./spans { Span, SpanMap }
@@ -27,21 +27,11 @@ pub data KeyHold { mode: Mode = :unlocked, write: Write = :unwritten }
 
 pub data Holds { keys: Map<Key, KeyHold> = Map(), spans: SpanMap<Mode> = SpanMap.new() }
 
-// What was held at some earlier time, for just the keys and spans that have changed since.
-pub data Undo { keys: Map<Key, KeyHold> = Map(), spans: SpanMap<Mode> = SpanMap.new() }
-
 pub spec fn hold_in(holds: Holds, key: Key) -> Hold {
   opaque
 
   own = holds.keys.get(key) else KeyHold {}
   Hold { key_mode: own.mode, span_mode: holds.spans.value_of(key) else :unlocked, write: own.write }
-}
-
-// What was held of a key at an undo record's time, given what was held later.
-pub spec fn hold_before(undo: Undo, key: Key, later: Hold) -> Hold {
-  own = undo.keys.get(key) else KeyHold { mode: later.key_mode, write: later.write }
-  span_mode = undo.spans.value_of(key) else later.span_mode
-  Hold { key_mode: own.mode, span_mode, write: own.write }
 }
 
 pub fn Holds.get(self, key: Key) -> Hold {
@@ -108,85 +98,26 @@ pub fn Holds.has_swept(self, span: Span, mode: Mode) -> Bool {
   true
 }
 
-pub fn Holds.set_key(edit self, key: Key, hold: KeyHold, edit undo: Undo) {
+// Returns what it replaces.
+pub fn Holds.set_key(edit self, key: Key, hold: KeyHold) -> KeyHold {
   claim every other: Key {
     had = hold_in(old self, other)
     hold_in(self, other)
       == if other == key { Hold { ..had, key_mode: hold.mode, write: hold.write } } else { had }
   }
 
-  claim every other: Key {
-    hold_before(undo, other, hold_in(self, other))
-      == hold_before(old undo, other, hold_in(old self, other))
-  }
+  claim result
+    == KeyHold { mode: hold_in(old self, key).key_mode, write: hold_in(old self, key).write }
 
-  previous = @keys.put(key, hold) else KeyHold {}
-  _ = undo.keys.get_or_insert(key, previous)
+  @keys.put(key, hold) else KeyHold {}
 }
 
-pub fn Holds.add_span(edit self, span: Span, mode: Mode, edit undo: Undo) {
+pub fn Holds.add_span(edit self, span: Span, mode: Mode) {
   claim every key: Key {
     had = hold_in(old self, key)
     hold_in(self, key)
       == if span.has(key) { Hold { ..had, span_mode: stronger(had.span_mode, mode) } } else { had }
   }
 
-  claim every key: Key {
-    hold_before(undo, key, hold_in(self, key)) == hold_before(old undo, key, hold_in(old self, key))
-  }
-
-  undo.note_span(span, self)
   @spans.update(span, had => stronger(had else :unlocked, mode))
-}
-
-pub fn Holds.restore(edit self, undo: Undo) {
-  claim every key: Key {
-    hold_in(self, key) == hold_before(undo, key, hold_in(old self, key))
-  }
-
-  restore_keys(edit @keys, undo.keys)
-  @spans.merge(undo.spans, (_, mode) => if mode is :unlocked { none } else { mode })
-}
-
-fn restore_keys(edit keys: Map<Key, KeyHold>, earlier: Map<Key, KeyHold>) {
-  claim every key: Key {
-    (keys.get(key) else KeyHold {}) == (earlier.get(key) else (old keys).get(key) else KeyHold {})
-  }
-
-  for key, hold in earlier {
-    if hold == KeyHold {} { keys.swap_remove(key) } else { keys[key] = hold }
-  }
-}
-
-pub fn Undo.get(self, key: Key, later: Hold) -> Hold {
-  claim result == hold_before(self, key, later)
-
-  own = @keys.get(key) else KeyHold { mode: later.key_mode, write: later.write }
-  Hold { key_mode: own.mode, span_mode: @spans.get(key) else later.span_mode, write: own.write }
-}
-
-// Call this before a key changes.
-pub fn Undo.note_key(edit self, key: Key, holds: Holds) {
-  _ = @keys.get_or_insert(key, holds.keys.get(key) else KeyHold {})
-}
-
-// Call this before a span changes.
-pub fn Undo.note_span(edit self, span: Span, holds: Holds) {
-  @spans.update_from(span, holds.spans, (noted, held) => noted else held else :unlocked)
-}
-
-// Takes over the records that follow these, and keeps its own, older ones.
-pub fn Undo.absorb(edit self, later: Undo) {
-  claim every key: Key, hold: Hold {
-    hold_before(self, key, hold) == hold_before(old self, key, hold_before(later, key, hold))
-  }
-
-  add_missing(edit @keys, later.keys)
-  @spans.merge(later.spans, (own, mode) => own else mode)
-}
-
-fn add_missing(edit undo: Map<Key, KeyHold>, later: Map<Key, KeyHold>) {
-  claim every key: Key { undo.get(key) == ((old undo).get(key) else later.get(key)) }
-
-  for key, hold in later { _ = undo.get_or_insert(key, hold) }
 }

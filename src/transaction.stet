@@ -1,9 +1,10 @@
 // The unfinished work of one transaction, and the savepoints that it can be rewound to. Nothing in
 // it reaches the store before it commits.
-import ./holds { Hold, Holds, KeyHold, Undo, hold_before, hold_in, lacks_lock }
+import ./holds { Hold, Holds, KeyHold, hold_in, lacks_lock }
 import ./keys { Change, Key, Values }
 import ./locks { Mode, are_compatible, stronger }
 import ./spans { Span, SpanMap }
+import ./undo { Undo, hold_before }
 
 part spacing, transaction_terms
 
@@ -11,11 +12,7 @@ pub type Savepoint {
   pub readonly position: Size,
   pub readonly steps: Size,
   printed_count: Size,
-  // What was held here, for each key that changed between this savepoint and the next. Copying
-  // every hold would make a long transaction quadratic.
-  undo: Undo = Undo {},
-  // The same for each variable, by its slot. A long script may have several for each of its lines.
-  overwritten: Map<Size, Int> = Map(),
+  undo: Undo = Undo {},  // for the changes between this savepoint and the next
   // The whole copies that the undo records and the count stand for. They're only in the proofs.
   pub readonly holds: ProofOnly<Holds>,
   pub readonly variables: ProofOnly<List<Int>>,
@@ -103,7 +100,8 @@ pub fn Transaction.acquire(edit self, key: Key, mode: Mode) {
 
   @save()
   @locked_at = proof_only(with_lock(@locked_at, @holds, @steps))
-  @holds.set_key(key, KeyHold { mode }, edit @savepoints[@savepoints.size - 1].undo)
+  previous = @holds.set_key(key, KeyHold { mode })
+  @savepoints[@savepoints.size - 1].undo.keys.note(key, previous)
 }
 
 // Records a span in the same way. If each of its keys was already locked so strongly, it makes no
@@ -126,7 +124,8 @@ pub fn Transaction.acquire_span(edit self, span: Span, mode: Mode) -> Bool {
   is_gain = @holds.lacks_any(span, mode)
   if is_gain { @save() }
   @locked_at = proof_only(with_lock(@locked_at, @holds, @steps))
-  @holds.add_span(span, mode, edit @savepoints[@savepoints.size - 1].undo)
+  @savepoints[@savepoints.size - 1].undo.note_span(span, @holds)
+  @holds.add_span(span, mode)
   is_gain
 }
 
@@ -152,14 +151,15 @@ pub fn Transaction.write_key(edit self, key: Key, value: Int?) {
   }
 
   hold = KeyHold { mode: @holds.keys.get(key)?.mode else :unlocked, write: :written(value) }
-  @holds.set_key(key, hold, edit @savepoints[@savepoints.size - 1].undo)
+  previous = @holds.set_key(key, hold)
+  @savepoints[@savepoints.size - 1].undo.keys.note(key, previous)
 }
 
 pub fn Transaction.set_variable(edit self, slot: Size, value: Int) {
   claim @variables == (old @variables).with_item_at(slot, value)
 
   previous = replace(edit @variables[slot], value)
-  _ = @savepoints[@savepoints.size - 1].overwritten.get_or_insert(slot, previous)
+  @savepoints[@savepoints.size - 1].undo.variables.note(slot, previous)
 }
 
 // Returns the transaction that follows this one in its session.
@@ -256,39 +256,17 @@ pub fn Transaction.rewind(edit self, index: Size) -> Undone {
       == if later == @savepoints.size { old @variables } else { @savepoints[later].variables }
 
     undo = @savepoints[later].undo
-    @holds.restore(undo)
-    restore_variables(edit @variables, @savepoints[later].overwritten)
-    undone.keys.append(undo.keys.keys())
+    undo.restore(edit @holds, edit @variables)
+    undone.keys.append(undo.keys.values.keys())
     undone.spans.merge(undo.spans, (_, mode) => mode)
   }
 
   @savepoints.truncate(index + 1)
   edit target = @savepoints[index]
-  (target.undo, target.overwritten) = (Undo {}, Map())
+  target.undo = Undo {}
   (@position, @steps) = (target.position, target.steps)
   @printed.truncate(target.printed_count)
   undone
-}
-
-fn restore_variables(edit variables: List<Int>, earlier: Map<Size, Int>) {
-  proved require every slot, _ in earlier { slot < variables.size }
-  claim variables.size == old variables.size
-  claim every slot in 0..variables.size {
-    variables[slot] == (earlier.get(slot) else (old variables)[slot])
-  }
-
-  for slot, value in earlier {
-    invariant every other in 0..variables.size {
-      variables[other]
-        == if _rest.has(other) {
-          (old variables)[other]
-        } else {
-          earlier.get(other) else (old variables)[other]
-        }
-    }
-
-    variables[slot] = value
-  }
 }
 
 fn Transaction.save(edit self) {
@@ -315,8 +293,7 @@ fn Transaction.save(edit self) {
   }
 }
 
-// Removes a savepoint. The one before it takes over its undo records, and keeps its own, older
-// ones.
+// Removes a savepoint. The one before it takes over its undo record.
 fn forget(edit savepoints: List<Savepoint>, index: Size) {
   require 1 <= index < savepoints.size
   claim savepoints.size == old savepoints.size - 1
@@ -332,13 +309,11 @@ fn forget(edit savepoints: List<Savepoint>, index: Size) {
   }
 
   claim every slot: Size {
-    savepoints[index - 1].overwritten.get(slot)
-      == ((old savepoints)[index - 1].overwritten.get(slot)
-        else (old savepoints)[index].overwritten.get(slot))
+    savepoints[index - 1].undo.variables.values.get(slot)
+      == ((old savepoints)[index - 1].undo.variables.values.get(slot)
+        else (old savepoints)[index].undo.variables.values.get(slot))
   }
 
   dropped = savepoints.remove(index)
-  edit earlier = savepoints[index - 1]
-  earlier.undo.absorb(dropped.undo)
-  for slot, value in dropped.overwritten { _ = earlier.overwritten.get_or_insert(slot, value) }
+  savepoints[index - 1].undo.absorb(dropped.undo)
 }

@@ -1,7 +1,8 @@
 // The terms that claims about a transaction use. None of this runs.
 part of transaction
 
-// Whether a savepoint's undo records lead back to it from these holds, and only weaken their locks.
+// Whether a savepoint's undo record leads back to it from these holds, and only weakens their
+// locks.
 spec fn undoes(point: Savepoint, later: Holds) -> Bool {
   every key: Key {
     hold_in(point.holds, key) == hold_before(point.undo, key, hold_in(later, key))
@@ -25,14 +26,14 @@ spec fn leads_back(savepoints: [Savepoint], holds: Holds) -> Bool {
     and undoes(savepoints[savepoints.size - 1], holds)
 }
 
-// Whether a savepoint's overwritten values lead back to its variables from these.
+// Whether a savepoint's undo record leads back to its variables from these.
 spec fn restores(point: Savepoint, later: [Int]) -> Bool {
   point.variables.size == later.size
     and (every slot: Size {
-      if point.overwritten.get(slot) is not none { slot < later.size }
+      if point.undo.variables.values.get(slot) is not none { slot < later.size }
     })
     and every slot in 0..later.size {
-      point.variables[slot] == (point.overwritten.get(slot) else later[slot])
+      point.variables[slot] == (point.undo.variables.values.get(slot) else later[slot])
     }
 }
 
