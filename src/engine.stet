@@ -12,7 +12,7 @@ import ./keys { Change, Key, Values }
 import ./locks { LockTable, Mode, Request, TransactionId, are_compatible, has_same_queues, weaker }
 import ./script { Program }
 import ./spans { Span }
-import ./transaction { Savepoint, Transaction, Undone, is_at, latest_freeing }
+import ./transaction { Savepoint, Transaction, GivenUp, is_at, latest_freeing }
 import ./undo { Undo }
 
 part engine_locking, engine_search, engine_rewinding, engine_terms
@@ -110,7 +110,7 @@ pub proof fn unfinished_writes_are_private(
 ) {
   claim if other != writer
       and engine.running.get(writer) is some(current)
-      and hold_in(current.work.holds, key).write is :written(_) {
+      and hold_in(current.work.holds, key).key.write is :written(_) {
     own_mode(engine.running, other, key) is :unlocked
   }
 
@@ -127,7 +127,7 @@ pub proof fn nobody_else_writes_in_a_swept_stretch(
   spec swept = own_hold(engine.running, sweeper, key).span_mode
   spec rival = own_hold(engine.running, other, key)
   claim if other != sweeper and swept is not :unlocked {
-    rival.write is :unwritten and are_compatible(swept, rival.mode())
+    rival.key.write is :unwritten and are_compatible(swept, rival.mode())
   }
 
   locks.a_writer_is_alone(engine.locks, key, other, sweeper)

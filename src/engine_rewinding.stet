@@ -143,13 +143,13 @@ fn Engine.give_way(
   claim is_in_state(@running, victim, :gave_way(oldest))
   claim every id: TransactionId { id == victim or is_undisturbed(old @running, @running, id) }
 
-  undone = @running[victim].work.rewind(savepoint)
+  given_up = @running[victim].work.rewind(savepoint)
   work = @running[victim].work
-  for key in undone.keys { @existing.set(key, work.value(key, committed) is not none) }
-  give_back(edit @locks, victim, undone, work)
+  for key in given_up.keys { @existing.set(key, work.value(key, committed) is not none) }
+  give_back(edit @locks, victim, given_up, work)
 
-  var keys = undone.spans.entries().flat_map(((span, _)) => @locks.awaited_keys(span, :exclusive))
-  keys.append(undone.keys)
+  var keys = given_up.spans.entries().flat_map(((span, _)) => @locks.awaited_keys(span, :exclusive))
+  keys.append(given_up.keys)
   if replace(edit @running[victim].state, :gave_way(oldest)) is :wants(key, _) {
     @locks.withdraw(key, victim)
     keys.push(key)
@@ -166,35 +166,40 @@ fn Engine.give_way(
 }
 
 // Weakens a victim's locks to those that its rewind left it.
-fn give_back(edit lock_table: LockTable, victim: TransactionId, undone: Undone, work: Transaction) {
+fn give_back(
+  edit lock_table: LockTable,
+  victim: TransactionId,
+  given_up: GivenUp,
+  work: Transaction,
+) {
   claim has_same_queues(lock_table, old lock_table)
   claim every key: Key, owner: TransactionId {
     had = (old lock_table).key_mode(key, owner)
-    is_undone = owner == victim and undone.keys.has(key)
+    is_given_up = owner == victim and given_up.keys.has(key)
     lock_table.key_mode(key, owner)
-      == if is_undone { weaker(had, hold_in(work.holds, key).key_mode) } else { had }
+      == if is_given_up { weaker(had, hold_in(work.holds, key).key.mode) } else { had }
   }
 
   claim every key: Key, owner: TransactionId {
     had = (old lock_table).span_mode(key, owner)
     lock_table.span_mode(key, owner)
-      == if owner == victim and undone.spans.value_of(key) is some(mode) {
+      == if owner == victim and given_up.spans.value_of(key) is some(mode) {
         weaker(had, mode)
       } else {
         had
       }
   }
 
-  for at, key in undone.keys {
+  for at, key in given_up.keys {
     invariant every held: Key, owner: TransactionId {
       had = (old lock_table).key_mode(held, owner)
-      is_done = owner == victim and undone.keys[..at].has(held)
+      is_done = owner == victim and given_up.keys[..at].has(held)
       lock_table.key_mode(held, owner)
-        == if is_done { weaker(had, hold_in(work.holds, held).key_mode) } else { had }
+        == if is_done { weaker(had, hold_in(work.holds, held).key.mode) } else { had }
     }
 
-    lock_table.weaken(key, victim, work.hold(key).key_mode)
+    lock_table.weaken(key, victim, work.hold(key).key.mode)
   }
 
-  lock_table.weaken_spans(victim, undone.spans)
+  lock_table.weaken_spans(victim, given_up.spans)
 }

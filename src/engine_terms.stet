@@ -12,7 +12,7 @@ spec fn own_mode(running: Transactions, id: TransactionId, key: Key) -> Mode {
 
 // Whether the lock table gives a transaction just the locks of this hold.
 spec fn is_recorded(lock_table: LockTable, key: Key, id: TransactionId, hold: Hold) -> Bool {
-  lock_table.key_mode(key, id) == hold.key_mode and lock_table.span_mode(key, id) == hold.span_mode
+  lock_table.key_mode(key, id) == hold.key.mode and lock_table.span_mode(key, id) == hold.span_mode
 }
 
 spec fn is_in_state(running: Transactions, id: TransactionId, state: State) -> Bool {

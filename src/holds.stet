@@ -6,39 +6,41 @@ import ./spans { Span, SpanMap }
 // A value of none deletes the key.
 pub type Write = unwritten | written(value: Int?)
 
-// What a transaction has of one key. It may have locked it by itself, as part of a span, or both.
-pub data Hold { key_mode: Mode = :unlocked, span_mode: Mode = :unlocked, write: Write = :unwritten }
+// The lock that was taken on a key by itself, and any write to that key.
+pub data KeyHold { mode: Mode = :unlocked, write: Write = :unwritten }
+
+// All that a transaction has of one key, which it may also have locked as part of a span.
+pub data Hold { key: KeyHold = KeyHold {}, span_mode: Mode = :unlocked }
 
 pub fn Hold.mode(self) -> Mode {
-  claim (result is :exclusive) == (@key_mode is :exclusive or @span_mode is :exclusive)
-  claim (result is :unlocked) == (@key_mode is :unlocked and @span_mode is :unlocked)
+  claim (result is :exclusive) == (@key.mode is :exclusive or @span_mode is :exclusive)
+  claim (result is :unlocked) == (@key.mode is :unlocked and @span_mode is :unlocked)
 
-  stronger(@key_mode, @span_mode)
+  stronger(@key.mode, @span_mode)
 }
 
 // A write can't outlive its exclusive lock.
-pub spec fn Hold.is_protected(self) -> Bool { @write is :unwritten or @mode() is :exclusive }
+pub spec fn Hold.is_protected(self) -> Bool { @key.write is :unwritten or @mode() is :exclusive }
 
 pub spec fn Hold.is_within(self, other: Hold) -> Bool {
-  @key_mode.strength <= other.key_mode.strength and @span_mode.strength <= other.span_mode.strength
+  @key.mode.strength <= other.key.mode.strength and @span_mode.strength <= other.span_mode.strength
 }
-
-pub data KeyHold { mode: Mode = :unlocked, write: Write = :unwritten }
 
 pub data Holds { keys: Map<Key, KeyHold> = Map(), spans: SpanMap<Mode> = SpanMap.new() }
 
 pub spec fn hold_in(holds: Holds, key: Key) -> Hold {
   opaque
 
-  own = holds.keys.get(key) else KeyHold {}
-  Hold { key_mode: own.mode, span_mode: holds.spans.value_of(key) else :unlocked, write: own.write }
+  Hold {
+    key: holds.keys.get(key) else KeyHold {},
+    span_mode: holds.spans.value_of(key) else :unlocked,
+  }
 }
 
 pub fn Holds.get(self, key: Key) -> Hold {
   claim result == hold_in(self, key)
 
-  own = @keys.get(key) else KeyHold {}
-  Hold { key_mode: own.mode, span_mode: @spans.get(key) else :unlocked, write: own.write }
+  Hold { key: @keys.get(key) else KeyHold {}, span_mode: @spans.get(key) else :unlocked }
 }
 
 pub fn Holds.is_empty(self) -> Bool { @keys.is_empty() and @spans.is_empty() }
@@ -69,7 +71,7 @@ pub fn Holds.lacks_any(self, span: Span, mode: Mode) -> Bool {
         if span.has_below(key, index) { hold_in(self, key).mode().strength >= mode.strength }
       }
 
-      if @get(span.key(index)).key_mode.strength < mode.strength { return true }
+      if @get(span.key(index)).key.mode.strength < mode.strength { return true }
       if index == run.last { break }
       index += 1
     }
@@ -102,12 +104,10 @@ pub fn Holds.has_swept(self, span: Span, mode: Mode) -> Bool {
 pub fn Holds.set_key(edit self, key: Key, hold: KeyHold) -> KeyHold {
   claim every other: Key {
     had = hold_in(old self, other)
-    hold_in(self, other)
-      == if other == key { Hold { ..had, key_mode: hold.mode, write: hold.write } } else { had }
+    hold_in(self, other) == if other == key { Hold { ..had, key: hold } } else { had }
   }
 
-  claim result
-    == KeyHold { mode: hold_in(old self, key).key_mode, write: hold_in(old self, key).write }
+  claim result == hold_in(old self, key).key
 
   @keys.put(key, hold) else KeyHold {}
 }

@@ -33,7 +33,7 @@ pub fn step(
   // Only the engine changes locks and savepoints.
   claim every key: Key {
     (had, has) = (hold_in(old work.holds, key), hold_in(work.holds, key))
-    has.key_mode == had.key_mode and has.span_mode == had.span_mode
+    has.key.mode == had.key.mode and has.span_mode == had.span_mode
   }
 
   claim are_same(work.savepoints, old work.savepoints)

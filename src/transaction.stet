@@ -146,8 +146,8 @@ pub fn Transaction.write_key(edit self, key: Key, value: Int?) {
   require @has_lock(key, :exclusive)
   claim every other: Key {
     had = hold_in(old @holds, other)
-    hold_in(@holds, other)
-      == if other == key { Hold { ..had, write: :written(value) } } else { had }
+    written = Hold { ..had, key: KeyHold { ..had.key, write: :written(value) } }
+    hold_in(@holds, other) == if other == key { written } else { had }
   }
 
   hold = KeyHold { mode: @holds.keys.get(key)?.mode else :unlocked, write: :written(value) }
@@ -177,7 +177,7 @@ pub fn Transaction.count_step(edit self) {
 pub fn Transaction.changes(self) -> List<Change> {
   // The harm to rule out is a commit that leaves out a write, or saves one that was rewound.
   claim every change: Change {
-    result.has(change) == (hold_in(@holds, change.key).write == :written(change.value))
+    result.has(change) == (hold_in(@holds, change.key).key.write == :written(change.value))
   }
 
   @holds.keys.filter_map((key, hold) => if hold.write is :written(value) {
@@ -221,26 +221,27 @@ pub fn Transaction.latest_savepoint_freeing(self, key: Key, wanted: Mode) -> Siz
   0
 }
 
-// The keys whose holds a rewind may have changed, and the modes that its spans went back to.
-pub data Undone { keys: List<Key> = [], spans: SpanMap<Mode> = SpanMap.new() }
+// What a rewind gave up: the keys whose locks or writes it may have changed, and the spans that it
+// weakened, with the modes that they went back to.
+pub data GivenUp { keys: List<Key> = [], spans: SpanMap<Mode> = SpanMap.new() }
 
-pub spec fn Undone.explains(self, before: Holds, now: Holds) -> Bool {
+pub spec fn GivenUp.explains(self, before: Holds, now: Holds) -> Bool {
   every key: Key {
     (had, has) = (hold_in(before, key), hold_in(now, key))
     has.is_within(had)
       and has.span_mode == (@spans.value_of(key) else had.span_mode)
-      and (@keys.has(key) or (has.key_mode == had.key_mode and has.write == had.write))
+      and (@keys.has(key) or has.key == had.key)
   }
 }
 
 // Returns to a savepoint, and keeps it.
-pub fn Transaction.rewind(edit self, index: Size) -> Undone {
+pub fn Transaction.rewind(edit self, index: Size) -> GivenUp {
   require index < @savepoints.size
   claim is_at(self, (old @savepoints)[index])
   claim are_same(@savepoints, (old @savepoints)[..index + 1])
   claim result.explains(old @holds, @holds)
 
-  var undone = Undone {}
+  var given_up = GivenUp {}
   for later in reverse index..@savepoints.size {
     invariant every key: Key {
       hold_in(@holds, key)
@@ -251,14 +252,14 @@ pub fn Transaction.rewind(edit self, index: Size) -> Undone {
         }
     }
 
-    invariant undone.explains(old @holds, @holds)
+    invariant given_up.explains(old @holds, @holds)
     invariant @variables
       == if later == @savepoints.size { old @variables } else { @savepoints[later].variables }
 
     undo = @savepoints[later].undo
     undo.restore(edit @holds, edit @variables)
-    undone.keys.append(undo.keys.values.keys())
-    undone.spans.merge(undo.spans, (_, mode) => mode)
+    given_up.keys.append(undo.keys.values.keys())
+    given_up.spans.merge(undo.spans, (_, mode) => mode)
   }
 
   @savepoints.truncate(index + 1)
@@ -266,7 +267,7 @@ pub fn Transaction.rewind(edit self, index: Size) -> Undone {
   target.undo = Undo {}
   (@position, @steps) = (target.position, target.steps)
   @printed.truncate(target.printed_count)
-  undone
+  given_up
 }
 
 fn Transaction.save(edit self) {

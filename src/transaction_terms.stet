@@ -89,7 +89,8 @@ pub spec fn has_only_gained(before: Transaction, now: Transaction, key: Key, mod
     and hold_in(before.holds, key).mode().strength < mode.strength
     and every other: Key {
       had = hold_in(before.holds, other)
-      hold_in(now.holds, other) == if other == key { Hold { ..had, key_mode: mode } } else { had }
+      gained = Hold { ..had, key: KeyHold { ..had.key, mode } }
+      hold_in(now.holds, other) == if other == key { gained } else { had }
     }
 }
 

@@ -20,16 +20,19 @@ pub fn Undo.note_span(edit self, span: Span, holds: Holds) {
 
 // What was held of a key at an undo record's time, given what was held later.
 pub spec fn hold_before(undo: Undo, key: Key, later: Hold) -> Hold {
-  own = undo.keys.values.get(key) else KeyHold { mode: later.key_mode, write: later.write }
-  span_mode = undo.spans.value_of(key) else later.span_mode
-  Hold { key_mode: own.mode, span_mode, write: own.write }
+  Hold {
+    key: undo.keys.values.get(key) else later.key,
+    span_mode: undo.spans.value_of(key) else later.span_mode,
+  }
 }
 
 pub fn Undo.get(self, key: Key, later: Hold) -> Hold {
   claim result == hold_before(self, key, later)
 
-  own = @keys.values.get(key) else KeyHold { mode: later.key_mode, write: later.write }
-  Hold { key_mode: own.mode, span_mode: @spans.get(key) else later.span_mode, write: own.write }
+  Hold {
+    key: @keys.values.get(key) else later.key,
+    span_mode: @spans.get(key) else later.span_mode,
+  }
 }
 
 // Takes over the record that follows this one, and keeps its own, older values.
