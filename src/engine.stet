@@ -13,7 +13,6 @@ import ./locks { LockTable, Mode, Request, TransactionId, are_compatible, has_sa
 import ./script { Program }
 import ./spans { Span }
 import ./transaction { Savepoint, Transaction, GivenUp, is_at, latest_freeing }
-import ./undo { Undo }
 
 part engine_locking, engine_search, engine_rewinding, engine_terms
 
@@ -53,12 +52,7 @@ type Running {
   work: Transaction,
   state: State = :ready,
   victims: List<TransactionId> = [],
-  kept: Kept? = none,
 }
-
-// What a victim had left after its last rewind. `modes` only has the keys and spans that it has
-// asked for since, as its other locks are still the same.
-type Kept { steps: Size, modes: Undo = Undo {} }
 
 type Transactions = Map<TransactionId, Running>
 

@@ -8,9 +8,7 @@ fn Engine.sweep(edit self, id: TransactionId, span: Span, mode: Mode) -> Int? {
 
   stop = @locks.sweep(span, Request { owner: id, mode })
   passed = span.below(stop) else return stop
-  edit sweeper = @running[id]
-  if edit sweeper.kept is some(kept) { kept.modes.note_span(passed, sweeper.work.holds) }
-  is_gain = sweeper.work.acquire_span(passed, mode)
+  is_gain = @running[id].work.acquire_span(passed, mode)
 
   // As with a `read`, locks that it already had don't cost it a turn.
   if stop is none {
@@ -30,10 +28,6 @@ fn Engine.request_lock(
   proved require @has_turn(id)
 
   edit waiter = @running[id]
-  if edit waiter.kept is some(kept) {
-    kept.modes.keys.note(key, waiter.work.holds.keys.get(key) else holds.KeyHold {})
-  }
-
   request = Request { owner: id, mode }
   if @locks.try_lock(key, request) {
     // allow(slow-guard): it only looks up one key.

@@ -116,15 +116,11 @@ fn Engine.break_circle(edit self, circle: [TransactionId], committed: Values) ->
   }
 }
 
-// Returns what a circle's victim would lose by restarting. If its last rewind kept the contested
-// lock, a restart would have freed that lock then, so the kept steps aren't counted a second time.
+// Returns what a circle's victim would lose by restarting.
 fn Engine.restart_loss(self, victim: TransactionId, waits: [Wait]) -> Int {
   some(:held(key, wanted)) = waits.first_where(wait => wait.blocker == victim)?.reason
     else panic("a victim holds a contested lock")
-  work = @running[victim].work
-  kept = @running[victim].kept else return work.steps
-  kept_mode = kept.modes.get(key, work.hold(key)).mode()
-  if are_compatible(kept_mode, wanted) { work.steps } else { work.steps - kept.steps }
+  @running[victim].work.restart_loss(key, wanted)
 }
 
 // Rewinds the victim, and parks it until the oldest ends. A victim that resumed at once could take
@@ -155,7 +151,6 @@ fn Engine.give_way(
     keys.push(key)
   }
 
-  @running[victim].kept = Kept { steps: @running[victim].work.steps }
   @running[oldest].victims.push(victim)
   spec rewound = @running
   for key in keys {

@@ -3,6 +3,7 @@
 import ./holds { Hold, Holds, KeyHold, hold_in, lacks_lock }
 import ./keys { Change, Key, Values }
 import ./locks { Mode, are_compatible, stronger }
+import ./restart_estimate { RestartEstimate }
 import ./spans { Span, SpanMap }
 import ./undo { Undo, hold_before }
 
@@ -25,9 +26,10 @@ pub type Transaction {
   pub readonly variables: List<Int>,
   pub readonly steps: Size = 0,
   pub readonly holds: Holds = Holds {},
-  pub readonly printed: List<Text> = [],     // These lines are shown when the transaction ends.
+  pub readonly printed: List<Text> = [],  // These lines are shown when the transaction ends.
   pub readonly savepoints: List<Savepoint>,  // The first is the start, which is always kept.
-  pub readonly savepoint_limit: Size,        // not counting the start
+  pub readonly savepoint_limit: Size,  // not counting the start
+  estimate: RestartEstimate = RestartEstimate.new(0),  // only for the report of the steps saved
   // These two are only in the proofs. The first is the most steps that it has had, before any
   // rewind.
   pub readonly furthest: ProofOnly<Size> = proof_only(0),
@@ -102,6 +104,7 @@ pub fn Transaction.acquire(edit self, key: Key, mode: Mode) {
   @locked_at = proof_only(with_lock(@locked_at, @holds, @steps))
   previous = @holds.set_key(key, KeyHold { mode })
   @savepoints[@savepoints.size - 1].undo.keys.note(key, previous)
+  @estimate.note_key(key, previous)
 }
 
 // Records a span in the same way. If each of its keys was already locked so strongly, it makes no
@@ -125,6 +128,7 @@ pub fn Transaction.acquire_span(edit self, span: Span, mode: Mode) -> Bool {
   if is_gain { @save() }
   @locked_at = proof_only(with_lock(@locked_at, @holds, @steps))
   @savepoints[@savepoints.size - 1].undo.note_span(span, @holds)
+  @estimate.note_span(span, @holds)
   @holds.add_span(span, mode)
   is_gain
 }
@@ -221,6 +225,12 @@ pub fn Transaction.latest_savepoint_freeing(self, key: Key, wanted: Mode) -> Siz
   0
 }
 
+// Returns the steps that it would lose if it restarted to free this lock, and had done so each
+// time.
+pub fn Transaction.restart_loss(self, key: Key, wanted: Mode) -> Int {
+  @estimate.loss(@steps, @holds, key, wanted)
+}
+
 // What a rewind gave up: the keys whose locks or writes it may have changed, and the spans that it
 // weakened, with the modes that they went back to.
 pub data GivenUp { keys: List<Key> = [], spans: SpanMap<Mode> = SpanMap.new() }
@@ -267,6 +277,7 @@ pub fn Transaction.rewind(edit self, index: Size) -> GivenUp {
   target.undo = Undo {}
   (@position, @steps) = (target.position, target.steps)
   @printed.truncate(target.printed_count)
+  @estimate = RestartEstimate.new(@steps)
   given_up
 }
 
