@@ -4,7 +4,7 @@ import ./holds { hold_in }
 import ./key_index { KeyIndex }
 import ./keys { Key, Values }
 import ./locks { Mode }
-import ./script { Instruction, Piece, Sweep }
+import ./script { Instruction, KeyLoop, Piece }
 import ./spans { Span }
 import ./transaction { Transaction, are_same }
 
@@ -63,46 +63,34 @@ pub fn step(
     }
     :print(pieces) => work.print(pieces.map(piece => shown(piece, work.variables)).join(" "))
     :branch(condition, otherwise) => if condition.value(work.variables) == 0 { next = otherwise }
-    :enter_loop(counter, first, last, exit) => {
+    :enter_count(variable, first, last, exit) => {
       (from, to) = (first.value(work.variables), last.value(work.variables))
-      if counter.sweep is some(sweep) {
-        family = sweep.family.key(work.variables)
-        match look(sweep, family, from, to, work, existing) {
-          :lacks(span, mode) => return :needs_span(span, mode)
-          :found(index) => work.set_variable(counter.slot, index)
-          :nothing => next = exit
-        }
-
-        for at, slot in sweep.index_slots { work.set_variable(slot, family.indexes[at]) }
+      work.set_variable(variable.slot, from)
+      work.set_variable(variable.last_slot, to)
+      if from > to { next = exit }
+    }
+    :repeat_count(variable, body) => {
+      count = work.variables[variable.slot]
+      if count < work.variables[variable.last_slot] {
+        work.set_variable(variable.slot, count + 1)
+        next = body
+      }
+    }
+    :visit_key(key_loop, is_first_test) => {
+      ahead = if is_first_test {
+        whole_span(key_loop, work.variables)
       } else {
-        work.set_variable(counter.slot, from)
-        if from > to { next = exit }
+        rest_of_span(key_loop, work.variables)
       }
 
-      work.set_variable(counter.last_slot, to)
-    }
-    :repeat_loop(counter, body) => {
-      (visited, to) = (work.variables[counter.slot], work.variables[counter.last_slot])
-      if visited < to and counter.sweep is some(sweep) {
-        indexes = sweep.index_slots.map(slot => work.variables[slot])
-        match look(
-          sweep,
-          Key { name: sweep.family.name, indexes },
-          visited + 1,
-          to,
-          work,
-          existing,
-        ) {
-          :lacks(span, mode) => return :needs_span(span, mode)
-          :found(index) => {
-            work.set_variable(counter.slot, index)
-            next = body
-          }
-          :nothing => {}
+      match look(ahead, key_loop.is_exclusive, work, existing) {
+        :lacks(span, mode) => return :needs_span(span, mode)
+        :nothing => next = key_loop.exit
+        :found(index) => {
+          if is_first_test and ahead is some(span) { keep_span(key_loop, span, edit work) }
+          work.set_variable(key_loop.variable.slot, index)
+          next = key_loop.body
         }
-      } else if visited < to {
-        work.set_variable(counter.slot, visited + 1)
-        next = body
       }
     }
     :commit => outcome = :committed
@@ -121,36 +109,49 @@ fn lock_mode(is_exclusive: Bool) -> Mode {
   if is_exclusive { :exclusive } else { :shared }
 }
 
+// Works out a loop's bounds and indexes. It's none if the bounds leave nothing to visit.
+fn whole_span(key_loop: KeyLoop, variables: [Int]) -> Span? {
+  (first, last) = (key_loop.first.value(variables), key_loop.last.value(variables))
+  family = key_loop.family.key(variables)
+  if first > last { none } else { Span { family, first, last } }
+}
+
+// Puts those in the loop's hidden variables, where a rewind restores them like any others.
+fn keep_span(key_loop: KeyLoop, span: Span, edit work: Transaction) {
+  work.set_variable(key_loop.variable.last_slot, span.last)
+  for at, slot in key_loop.index_slots { work.set_variable(slot, span.family.indexes[at]) }
+}
+
+// Returns what's left of that span after the key that was visited last.
+fn rest_of_span(key_loop: KeyLoop, variables: [Int]) -> Span? {
+  (visited, last) = (variables[key_loop.variable.slot], variables[key_loop.variable.last_slot])
+  if visited >= last { return none }
+  indexes = key_loop.index_slots.map(slot => variables[slot])
+  Span { family: Key { name: key_loop.family.name, indexes }, first: visited + 1, last }
+}
+
 type Sighting = found(index: Int) | nothing | lacks(Span, Mode)
 
-// Looks for a family's first key between two indexes. Another transaction's unfinished write may
+// Looks for the first key that's ahead of a loop. Another transaction's unfinished write may
 // mislead the search, but that key is then locked, so the answer isn't used.
-fn look(
-  sweep: Sweep,
-  family: Key,
-  first: Int,
-  last: Int,
-  work: Transaction,
-  existing: KeyIndex,
-) -> Sighting {
+fn look(ahead: Span?, is_exclusive: Bool, work: Transaction, existing: KeyIndex) -> Sighting {
   // The harm to rule out is a loop that goes past an index where somebody else could still write.
-  claim if result is not :lacks(_, _) {
-    end = if result is :found(index) { index } else { last }
+  claim if result is not :lacks(_, _) and ahead is some(span) {
+    end = if result is :found(index) { index } else { span.last }
     every key: Key {
-      if spans.place_of(key) is some(at) and at.family == family and first <= at.index <= end {
-        hold_in(work.holds, key).mode().strength >= lock_mode(sweep.is_exclusive).strength
+      if span.has(key) and spans.place_of(key) is some(at) and at.index <= end {
+        hold_in(work.holds, key).mode().strength >= lock_mode(is_exclusive).strength
       }
     }
   }
 
-  claim if result is :found(index) { first <= index <= last }
+  claim if result is :found(index) { ahead is some(span) and span.first <= index <= span.last }
 
-  if first > last { return :nothing }
-  var span = Span { family, first, last }
-  found = existing.find(span, _ => true)
-  span.last = found else last
-  mode = lock_mode(sweep.is_exclusive)
-  if not work.holds.has_swept(span, mode) { return :lacks(span, mode) }
+  var passed = ahead else return :nothing
+  found = existing.find(passed, _ => true)
+  passed.last = found else passed.last
+  mode = lock_mode(is_exclusive)
+  if not work.holds.has_swept(passed, mode) { return :lacks(passed, mode) }
   if found is some(index) { :found(index) } else { :nothing }
 }
 

@@ -18,17 +18,29 @@ pub type Action =
   | print(pieces: List<Piece>)
   | branch(condition: Expression, otherwise: Size)
   | jump(target: Size)
-  | enter_loop(counter: Counter, first: Expression, last: Expression, exit: Size)
-  | repeat_loop(counter: Counter, body: Size)
+  // A `for` loop has one test before its body and another after it.
+  | enter_count(variable: LoopVariable, first: Expression, last: Expression, exit: Size)
+  | repeat_count(variable: LoopVariable, body: Size)
+  | visit_key(key_loop: Frozen<KeyLoop>, is_first_test: Bool)
   | commit
   | abort
 
 // The slots of a `for` loop's variable, and of a hidden one that holds its last value.
-pub data Counter { slot: Size, last_slot: Size, sweep: Frozen<Sweep>? }
+pub data LoopVariable { slot: Size, last_slot: Size }
 
-// What makes a loop visit just the keys that exist. Its family's indexes are worked out once, and
-// kept in hidden slots.
-pub data Sweep { family: KeyExpression, index_slots: List<Size>, is_exclusive: Bool }
+// A `for` loop with `of`, which visits just the keys that exist. Its family's indexes are worked
+// out once, and kept in hidden slots. A test goes to `body` if it finds a key, and otherwise to
+// `exit`.
+pub data KeyLoop {
+  variable: LoopVariable,
+  first: Expression,
+  last: Expression,
+  family: KeyExpression,
+  index_slots: List<Size>,
+  is_exclusive: Bool,
+  body: Size,
+  exit: Size,
+}
 
 pub type Piece = text(Text) | value(Expression)
 
@@ -36,16 +48,28 @@ pub type Piece = text(Text) | value(Expression)
 spec fn variable_set_by(action: Action) -> Size? {
   match action {
     :assign(slot, _) | :load(slot, _, _) => slot
-    :enter_loop(counter, _, _, _) | :repeat_loop(counter, _) => counter.slot
+    :enter_count(variable, _, _, _) | :repeat_count(variable, _) => variable.slot
+    :visit_key(key_loop, _) => key_loop.variable.slot
     :store(_, _) | :delete(_) | :print(_) | :branch(_, _) | :jump(_) | :commit | :abort => none
+  }
+}
+
+// If an action is the test that ends a `for` loop, this is where that loop's body begins.
+spec fn body_ended_by(action: Action) -> Size? {
+  match action {
+    :repeat_count(_, body) => body
+    :visit_key(key_loop, false) => key_loop.body
+    else => none
   }
 }
 
 // Whether nothing in the body of any `for` loop sets that loop's variable.
 spec fn keeps_loop_variables(code: [Instruction]) -> Bool {
   every end in 0..code.size {
-    if code[end].action is :repeat_loop(counter, body) {
-      every at in body..end { variable_set_by(code[at].action) != counter.slot }
+    if body_ended_by(code[end].action) is some(body) {
+      every at in body..end {
+        variable_set_by(code[at].action) != variable_set_by(code[end].action)
+      }
     }
   }
 }
@@ -82,8 +106,8 @@ pub fn swept_shapes(programs: [Program]) -> Shapes {
   var shapes = Shapes()
   for program in programs {
     for instruction in program.code {
-      :repeat_loop(Counter { sweep: some(sweep), .. }, _) = instruction.action else continue
-      shapes.get_or_insert(sweep.family.name, Set()).add(sweep.index_slots.size + 1)
+      :visit_key(key_loop, true) = instruction.action else continue
+      shapes.get_or_insert(key_loop.family.name, Set()).add(key_loop.index_slots.size + 1)
     }
   }
 
@@ -109,9 +133,10 @@ spec fn Compiler.has_extended(self, before: Compiler) -> Bool {
     and (every at in 0..before.code.size { @code[at] == before.code[at] })
     and every end in before.code.size..@code.size {
       before.allows(@code[end].action)
-        and if @code[end].action is :repeat_loop(counter, body) {
-          body >= before.code.size
-            and every at in body..end { variable_set_by(@code[at].action) != counter.slot }
+        and if body_ended_by(@code[end].action) is some(body) {
+          body >= before.code.size and every at in body..end {
+            variable_set_by(@code[at].action) != variable_set_by(@code[end].action)
+          }
         }
     }
 }
@@ -225,20 +250,24 @@ fn Compiler.for_loop(edit self, edit input: Scanner, line: Int) {
   claim if succeeds { @has_extended(old self) }
 
   target = parse_target(edit input, "a variable")
-  (first, last, is_sweep) = @loop_bounds(edit input)
+  (first, last, has_keys) = @loop_bounds(edit input)
   top = @reserve(line)
-  sweep = if is_sweep { some(Frozen.of(@sweep(edit input, top))) } else { none }
-  counter = Counter {
-    slot: @slot_to_set(input, target),
-    last_slot: @slot("end of loop {top}"),
-    sweep,
+  if not has_keys {
+    variable = @loop_body(edit input, target, top, line)
+    @emit(line, :repeat_count(variable, top + 1))
+    @code[top].action = :enter_count(variable, first, last, @code.size)
+    return
   }
 
-  @open_loops[counter.slot] = line
-  @block(edit input)
-  @open_loops.swap_remove(counter.slot)
-  @emit(line, :repeat_loop(counter, top + 1))
-  @code[top].action = :enter_loop(counter, first, last, @code.size)
+  family = syntax.parse_key(edit input, @slots)
+  index_slots = List.filled_by(family.indexes.size, at => @slot("index {at} of loop {top}"))
+  is_exclusive = eat_keyword(edit input, "exclusive")
+  variable = @loop_body(edit input, target, top, line)
+  (body, exit) = (top + 1, @code.size + 1)
+  key_loop =
+    Frozen.of(KeyLoop { variable, first, last, family, index_slots, is_exclusive, body, exit })
+  @emit(line, :visit_key(key_loop, false))
+  @code[top].action = :visit_key(key_loop, true)
 }
 
 // Returns a loop's bounds, and whether it has an `of`, with which they may be left out.
@@ -254,10 +283,31 @@ fn Compiler.loop_bounds(self, edit input: Scanner) -> (Expression, Expression, B
   (first, last, eat_keyword(edit input, "of"))
 }
 
-fn Compiler.sweep(edit self, edit input: Scanner, top: Size) -> Sweep {
-  family = syntax.parse_key(edit input, @slots)
-  index_slots = List.filled_by(family.indexes.size, at => @slot("index {at} of loop {top}"))
-  Sweep { family, index_slots, is_exclusive: eat_keyword(edit input, "exclusive") }
+// Compiles the body of the `for` loop that begins at `top`, and returns that loop's variable.
+fn Compiler.loop_body(
+  edit self,
+  edit input: Scanner,
+  target: Target,
+  top: Size,
+  line: Int,
+) -> LoopVariable {
+  claim if succeeds {
+    @has_extended(old self)
+      and not @open_loops.has(result.slot)
+      and every at in old @code.size..@code.size {
+        variable_set_by(@code[at].action) != result.slot
+      }
+  }
+
+  variable = LoopVariable {
+    slot: @slot_to_set(input, target),
+    last_slot: @slot("end of loop {top}"),
+  }
+
+  @open_loops[variable.slot] = line
+  @block(edit input)
+  @open_loops.swap_remove(variable.slot)
+  variable
 }
 
 fn Compiler.expression(self, edit input: Scanner) -> Expression {

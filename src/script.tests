@@ -14,7 +14,8 @@ pub fn mistake(text: Str) -> Text? {
 
 fn target(action: Action) -> Size? {
   match action {
-    :branch(_, to) | :jump(to) | :enter_loop(_, _, _, to) | :repeat_loop(_, to) => to
+    :branch(_, to) | :jump(to) | :enter_count(_, _, _, to) | :repeat_count(_, to) => to
+    :visit_key(key_loop, is_first_test) => if is_first_test { key_loop.exit } else { key_loop.body }
     else => none
   }
 }
