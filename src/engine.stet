@@ -112,27 +112,27 @@ pub proof fn unfinished_writes_are_private(
 }
 
 // The harm to rule out is a key that appears, changes or vanishes where a loop has already looked.
-pub proof fn nobody_else_writes_in_a_swept_stretch(
+pub proof fn nobody_else_writes_in_a_held_span(
   engine: Engine,
   key: Key,
-  sweeper: TransactionId,
+  holder: TransactionId,
   other: TransactionId,
 ) {
-  spec swept = own_hold(engine.running, sweeper, key).span_mode
+  spec span_mode = own_hold(engine.running, holder, key).span_mode
   spec rival = own_hold(engine.running, other, key)
-  claim if other != sweeper and swept is not :unlocked {
-    rival.key.write is :unwritten and are_compatible(swept, rival.mode())
+  claim if other != holder and span_mode is not :unlocked {
+    rival.key.write is :unwritten and are_compatible(span_mode, rival.mode())
   }
 
-  locks.a_writer_is_alone(engine.locks, key, other, sweeper)
-  locks.a_writer_is_alone(engine.locks, key, sweeper, other)
+  locks.a_writer_is_alone(engine.locks, key, other, holder)
+  locks.a_writer_is_alone(engine.locks, key, holder, other)
 }
 
 pub fn Engine.new(programs: [Program], settings: Settings, committed: Values) -> Engine {
   from programs
   claim result.savepoint_limit == settings.savepoint_limit
 
-  shapes = script.swept_shapes(programs)
+  shapes = script.key_loop_shapes(programs)
   var existing = KeyIndex.new(shapes)
   for key, _ in committed { existing.add(key) }
 
@@ -190,7 +190,7 @@ pub fn Engine.turn(edit self, committed: Values) -> List<Event> {
     }
     :needs_lock(key, mode) => @request_lock(id, key, mode, committed)
     :needs_span(span, mode) => {
-      stop = @sweep(id, span, mode) else return []
+      stop = @request_span(id, span, mode) else return []
       @request_lock(id, span.key(stop), mode, committed)
     }
     :committed => [@end(id, :committed(@running[id].work.changes()))]

@@ -167,7 +167,7 @@ test "a test that passes only keys that are already locked makes no savepoint" {
   expect result.log == ["younger rewinds to line 4", "elder", "younger"]
 }
 
-test "those that wait in a loop's stretch are let in from its low end" {
+test "those that wait in a loop's span are let in from its low end" {
   result = run(`
     session audit { write k[5] = 0; for n of k {} for i in 1 to 50 {} }
     session high after 9 { write k[9] = 1 }
@@ -262,7 +262,7 @@ data Coverage {
   failed_with_victims: Int = 0,
   gaps_contested: Int = 0,
   rewinds_within_tests: Int = 0,
-  sweeps_behind_writers: Int = 0,
+  spans_behind_writers: Int = 0,
 }
 
 fn blocks(held: Mode, wanted: Mode) -> Bool {
@@ -382,8 +382,8 @@ fn Coverage.count_failure(
   @failed_with_victims += Int(woken.any(state => state is :gave_way(_)))
 }
 
-// If the next turn is a sweep, this takes it as far as its wait, and checks it index by index.
-fn Engine.check_next_sweep(edit self, values: Values, edit coverage: Coverage) {
+// If the next turn asks for a span, this takes it as far as its wait, and checks it index by index.
+fn Engine.check_next_span(edit self, values: Values, edit coverage: Coverage) {
   id = @next_ready()
   var before = copy @running[id].work
   step = interpreter.step(
@@ -396,7 +396,7 @@ fn Engine.check_next_sweep(edit self, values: Values, edit coverage: Coverage) {
   }
 
   :needs_span(span, mode) = step else return
-  stop = @sweep(id, span, mode)
+  stop = @request_span(id, span, mode)
 
   var expected_stop: Int? = none, has_gained = false
   for index in probes {
@@ -412,7 +412,7 @@ fn Engine.check_next_sweep(edit self, values: Values, edit coverage: Coverage) {
     expect @running[id].work.hold(key).mode()
       == if is_gained { mode } else { before.hold(key).mode() }
     has_gained = has_gained or is_gained
-    coverage.sweeps_behind_writers += Int(is_wanted and is_behind and not is_held)
+    coverage.spans_behind_writers += Int(is_wanted and is_behind and not is_held)
 
     // It passes no key that it should have stopped at.
     if span.first <= index < span.last and expected_stop is none {
@@ -444,7 +444,7 @@ fn audit(seed: Int, has_key_loops: Bool, edit coverage: Coverage) {
     engine.join_sessions()
     states = Map.of_pairs(engine.running.map((id, running) => (id, running.state)))
     var waiting = Map<TransactionId, Waiting>(), ahead = copy engine
-    ahead.check_next_sweep(values, edit coverage)
+    ahead.check_next_span(values, edit coverage)
     for id, running in engine.running {
       edit history = copies.get_or_insert(id, [])
       if history.size == running.work.steps { history.push(running.work) }
@@ -501,12 +501,12 @@ test "every deadlock of a random run is found, and broken by the rules" {
   expect coverage.failed_with_waiters > 20 and coverage.failed_with_victims > 20
 }
 
-test "with loops over keys too, each sweep and each deadlock of a random run keeps to the rules" {
+test "with loops over keys too, each span and each deadlock of a random run keeps to the rules" {
   set_time_limit(120s)
   var coverage = Coverage {}
   for seed in 0..700 { audit(seed, true, edit coverage) }
   expect coverage.gaps_contested > 20 and coverage.rewinds_within_tests > 20
-  expect coverage.sweeps_behind_writers > 20 and coverage.downgrades > 20
+  expect coverage.spans_behind_writers > 20 and coverage.downgrades > 20
   expect coverage.kept_locks > 20 and coverage.new_locks > 20 and coverage.failed_with_waiters > 20
 }
 
@@ -586,7 +586,7 @@ fn Engine.begin_next_wait(edit self, values: Values) -> Bool {
 
   (key, mode) = match step {
     :needs_lock(key, mode) => (key, mode)
-    :needs_span(span, mode) => (span.key(@sweep(id, span, mode) else return false), mode)
+    :needs_span(span, mode) => (span.key(@request_span(id, span, mode) else return false), mode)
     else => return false
   }
 

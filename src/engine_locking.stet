@@ -2,11 +2,11 @@
 part of engine
 
 // Locks what's free of a span. If it returns an index, the transaction has to queue for that next.
-fn Engine.sweep(edit self, id: TransactionId, span: Span, mode: Mode) -> Int? {
+fn Engine.request_span(edit self, id: TransactionId, span: Span, mode: Mode) -> Int? {
   proved require @has_turn(id)
   claim if result is not none { @has_turn(id) }
 
-  stop = @locks.sweep(span, Request { owner: id, mode })
+  stop = @locks.lock_span(span, Request { owner: id, mode })
   passed = span.below(stop) else return stop
   is_gain = @running[id].work.acquire_span(passed, mode)
 

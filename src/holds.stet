@@ -81,7 +81,7 @@ pub fn Holds.lacks_any(self, span: Span, mode: Mode) -> Bool {
 }
 
 // Whether spans alone lock all of this one so strongly.
-pub fn Holds.has_swept(self, span: Span, mode: Mode) -> Bool {
+pub fn Holds.has_span(self, span: Span, mode: Mode) -> Bool {
   claim if result {
     every key: Key {
       if span.has(key) { hold_in(self, key).span_mode.strength >= mode.strength }

@@ -151,7 +151,7 @@ fn look(ahead: Span?, is_exclusive: Bool, work: Transaction, existing: KeyIndex)
   found = existing.find(passed, _ => true)
   passed.last = found else passed.last
   mode = lock_mode(is_exclusive)
-  if not work.holds.has_swept(passed, mode) { return :lacks(passed, mode) }
+  if not work.holds.has_span(passed, mode) { return :lacks(passed, mode) }
   if found is some(index) { :found(index) } else { :nothing }
 }
 

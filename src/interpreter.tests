@@ -7,7 +7,7 @@ fn run_alone(statements: Str) -> (Transaction, Step) {
   program = script.parse("session a \{ {statements} }")[0]
   committed = Map.of_pairs([(key("ten"), 10)])
   var work = Transaction.new(0, List.filled(program.variable_count, 0), 0)
-  var existing = KeyIndex.new(script.swept_shapes([program]))
+  var existing = KeyIndex.new(script.key_loop_shapes([program]))
   loop {
     match step(program.code, edit work, committed, edit existing) {
       :ran => {}

@@ -52,7 +52,8 @@ type Lock { mode: Mode = :shared, holders: Set<TransactionId> = Set() }
   claim @mode is :shared or (@mode is :exclusive and @holders.size <= 1)
 
 // Only `grant` gives a lock to a queued request, so call it after each request, withdrawal or
-// weakening. Nobody queues for a span: `sweep` takes what's free of it, and says where to queue.
+// weakening. Nobody queues for a span: `lock_span` takes what's free of it, and says where to
+// queue.
 pub type LockTable {
   locks: Map<Key, Lock> = Map(),
   // Only the keys that somebody is waiting for have a queue.
@@ -75,7 +76,7 @@ pub type LockTable {
     }
   }
 
-// Only keys of these shapes can be swept.
+// Only keys of these shapes can be in a span.
 pub fn LockTable.new(shapes: Shapes) -> LockTable {
   claim every key: Key, owner: TransactionId { result.held_mode(key, owner) is :unlocked }
   claim every key: Key, request: Request { not result.is_queued(key, request) }
@@ -242,9 +243,10 @@ pub fn LockTable.conflicting_holders(self, key: Key, request: Request) -> List<T
   }
 
   lock = @locks[key]
-  sweepers = conflicting_sweepers(@spans.get(key), request)
-  if are_compatible(lock.mode, request.mode) { return sweepers }
-  lock.holders.filter_map(holder => if holder != request.owner { holder } else { none }) + sweepers
+  span_holders = conflicting_span_holders(@spans.get(key), request)
+  if are_compatible(lock.mode, request.mode) { return span_holders }
+  lock.holders.filter_map(holder => if holder != request.owner { holder } else { none })
+    + span_holders
 }
 
 // Returns the waiters that this request may not pass. A reader stays behind older writers, or else
@@ -289,13 +291,13 @@ spec fn Lock.mode_of(self, owner: TransactionId) -> Mode {
   if @holders.has(owner) { @mode } else { :unlocked }
 }
 
-// `swept` says who has the key as part of a span.
-fn Lock.grant(edit self, edit waiting: Queue, swept: SpanLock?) -> List<Request> {
+// `span_lock` says who has the key as part of a span.
+fn Lock.grant(edit self, edit waiting: Queue, span_lock: SpanLock?) -> List<Request> {
   claim is_oldest_first(result)
   claim every request in result {
     (old waiting).has(request)
       and @mode_of(request.owner) == request.mode
-      and admits(swept, request)
+      and admits(span_lock, request)
   }
 
   claim every owner: TransactionId {
@@ -306,17 +308,17 @@ fn Lock.grant(edit self, edit waiting: Queue, swept: SpanLock?) -> List<Request>
     waiting.has(request) == ((old waiting).has(request) and not result.has(request))
   }
 
-  claim if @holders.is_empty() and swept is none {
+  claim if @holders.is_empty() and span_lock is none {
     every request: Request { not waiting.has(request) }
   }
 
   claim @mode == old @mode or any request in result { request.mode == @mode }
 
   var granted = List<Request>()
-  while waiting.oldest() is some(request) and @admit(request, swept) {
+  while waiting.oldest() is some(request) and @admit(request, span_lock) {
     invariant is_oldest_first(granted)
     invariant every done in granted {
-      (old waiting).has(done) and @mode_of(done.owner) == done.mode and admits(swept, done)
+      (old waiting).has(done) and @mode_of(done.owner) == done.mode and admits(span_lock, done)
     }
 
     invariant every done in granted {
@@ -334,9 +336,9 @@ fn Lock.grant(edit self, edit waiting: Queue, swept: SpanLock?) -> List<Request>
   }
 
   // Whatever holds up the oldest holds up the rest, except for a sole holder that wants to upgrade.
-  holder = if @holders.is_empty() { any_sweeper(swept) } else { @holders.key_at(0) }
+  holder = if @holders.is_empty() { any_span_holder(span_lock) } else { @holders.key_at(0) }
   upgrade = Request { owner: holder else return granted, mode: :exclusive }
-  if waiting.has(upgrade) and @admit(upgrade, swept) {
+  if waiting.has(upgrade) and @admit(upgrade, span_lock) {
     waiting.remove(upgrade.owner)
     granted.push(upgrade)
   }
@@ -345,8 +347,8 @@ fn Lock.grant(edit self, edit waiting: Queue, swept: SpanLock?) -> List<Request>
 }
 
 // Gives a request its lock, unless somebody else's is in the way.
-fn Lock.admit(edit self, request: Request, swept: SpanLock?) -> Bool {
-  if not (@has_room_for(request) and admits(swept, request)) { return false }
+fn Lock.admit(edit self, request: Request, span_lock: SpanLock?) -> Bool {
+  if not (@has_room_for(request) and admits(span_lock, request)) { return false }
   @holders.add(request.owner)
   @mode = request.mode
   true

@@ -120,10 +120,10 @@ fn LockTable.read_each(edit self, span: Span, request: Request) -> Int? {
   none
 }
 
-test "a sweep locks, waits and lets others in just as a read of each index does" {
+test "a span locks, waits and lets others in just as a read of each index does" {
   var waits = 0, grants = 0
   for seed in 0..300 {
-    var rng = random.new(seed), swept = LockTable.new(shapes), plain = LockTable.new(Map())
+    var rng = random.new(seed), spanned = LockTable.new(shapes), plain = LockTable.new(Map())
     var waiting = Map<TransactionId, Int>()
     for _ in 0..40 {
       owner = TransactionId(rng.below(4))
@@ -133,30 +133,30 @@ test "a sweep locks, waits and lets others in just as a read of each index does"
       var freed = List<Key>()
       if waiting.has(owner) and rng.chance(0.7) { continue }
       if waiting.swap_remove(owner) is some(index) {
-        swept.withdraw(row.key(index), owner)
+        spanned.withdraw(row.key(index), owner)
         plain.withdraw(row.key(index), owner)
         freed.push(row.key(index))
       } else if rng.chance(0.3) {
         mode: Mode = if rng.chance(0.3) { :shared } else { :unlocked }
         var modes = SpanMap.new<Mode>()
         modes.update(span, _ => mode)
-        swept.weaken_spans(owner, modes)
+        spanned.weaken_spans(owner, modes)
         for index in span.first..=span.last {
-          swept.weaken(row.key(index), owner, mode)
+          spanned.weaken(row.key(index), owner, mode)
           plain.weaken(row.key(index), owner, mode)
         }
 
-        freed = swept.awaited_keys(span, :exclusive)
+        freed = spanned.awaited_keys(span, :exclusive)
       } else if rng.chance(0.5) {
         single = Span { ..span, last: first }
-        stop = swept.read_each(single, request)
+        stop = spanned.read_each(single, request)
         expect stop == plain.read_each(single, request)
         if stop is some(index) { waiting[owner] = index }
       } else {
-        stop = swept.sweep(span, request)
+        stop = spanned.lock_span(span, request)
         expect stop == plain.read_each(span, request)
         if stop is some(index) {
-          swept.request(row.key(index), request)
+          spanned.request(row.key(index), request)
           waiting[owner] = index
           waits += Int(index > first)
         }
@@ -165,10 +165,10 @@ test "a sweep locks, waits and lets others in just as a read of each index does"
       for index in row.first..=row.last {
         item = row.key(index)
         granted = plain.grant(item)
-        expect swept.grant(item) == granted and (granted.is_empty() or freed.has(item))
+        expect spanned.grant(item) == granted and (granted.is_empty() or freed.has(item))
         grants += granted.size
         for id in 0..4 {
-          expect swept.mode(item, TransactionId(id)) == plain.mode(item, TransactionId(id))
+          expect spanned.mode(item, TransactionId(id)) == plain.mode(item, TransactionId(id))
         }
       }
     }

@@ -1,8 +1,8 @@
-// The transactions that share a stretch. Neighboring stretches mostly have the same readers, give
+// The transactions that share a span. Neighboring spans mostly have the same readers, give
 // or take one, so they're kept in a tree whose copies share all that they have in common.
 import ./locks { TransactionId }
 
-// It's never empty. The same readers always make the same tree, so `==` finds stretches to join.
+// It's never empty. The same readers always make the same tree, so `==` finds spans to join.
 pub type Readers = one(TransactionId) | several(Frozen<Fork>)
 
 // The bound is that of the Map of running transactions, and shows that a list has room for them.

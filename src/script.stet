@@ -102,7 +102,7 @@ pub fn parse(source: Str) -> List<Program> {
   programs
 }
 
-pub fn swept_shapes(programs: [Program]) -> Shapes {
+pub fn key_loop_shapes(programs: [Program]) -> Shapes {
   var shapes = Shapes()
   for program in programs {
     for instruction in program.code {

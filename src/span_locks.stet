@@ -28,7 +28,7 @@ pub spec fn LockTable.holds_up(self, key: Key, request: Request, other: Transact
 
 // Locks a span in ascending order. If it reaches an index where a `read` would wait, it returns
 // that, and has locked just those below it.
-pub fn LockTable.sweep(edit self, span: Span, request: Request) -> Int? {
+pub fn LockTable.lock_span(edit self, span: Span, request: Request) -> Int? {
   claim (old self).is_first_wait(span, request, result)
   claim has_same_queues(self, old self) and has_same_key_modes(self, old self)
   claim every key: Key, owner: TransactionId {
@@ -96,7 +96,7 @@ fn LockTable.first_wait(self, span: Span, request: Request) -> Int? {
       if span.has_before(key, runs, at) { not @would_wait(key, request) }
     }
 
-    // This keeps a transaction from looking at its own locks again each time that it sweeps them.
+    // This keeps a transaction from looking at its own locks again each time that it passes them.
     if mode_of(run.value, request.owner).strength >= request.mode.strength { continue }
     if not admits(run.value, request) { return run.first }
     stop =
@@ -149,14 +149,14 @@ fn admits(lock: SpanLock?, request: Request) -> Bool {
   }
 }
 
-fn any_sweeper(lock: SpanLock?) -> TransactionId? {
+fn any_span_holder(lock: SpanLock?) -> TransactionId? {
   match try lock {
     :shared(readers) => readers.oldest()
     :exclusive(writer) => writer
   }
 }
 
-fn conflicting_sweepers(lock: SpanLock?, request: Request) -> List<TransactionId> {
+fn conflicting_span_holders(lock: SpanLock?, request: Request) -> List<TransactionId> {
   claim every other: TransactionId {
     result.has(other)
       == (other != request.owner and not are_compatible(mode_of(lock, other), request.mode))
@@ -173,27 +173,29 @@ fn conflicting_sweepers(lock: SpanLock?, request: Request) -> List<TransactionId
   }
 }
 
-fn strengthen(edit swept: SpanMap<SpanLock>, span: Span, request: Request) {
+fn strengthen(edit span_locks: SpanMap<SpanLock>, span: Span, request: Request) {
   proved require every key: Key {
-    if span.has(key) { admits(swept.value_of(key), request) }
+    if span.has(key) { admits(span_locks.value_of(key), request) }
   }
 
   claim every key: Key, owner: TransactionId {
-    had = mode_of((old swept).value_of(key), owner)
+    had = mode_of((old span_locks).value_of(key), owner)
     is_passed = owner == request.owner and span.has(key)
-    mode_of(swept.value_of(key), owner) == if is_passed { stronger(had, request.mode) } else { had }
+    mode_of(span_locks.value_of(key), owner)
+      == if is_passed { stronger(had, request.mode) } else { had }
   }
 
-  runs = swept.runs(span)
+  runs = span_locks.runs(span)
   for at, run in runs {
     invariant every key: Key, owner: TransactionId {
-      had = mode_of((old swept).value_of(key), owner)
+      had = mode_of((old span_locks).value_of(key), owner)
       is_done = owner == request.owner and span.has_before(key, runs, at)
-      mode_of(swept.value_of(key), owner) == if is_done { stronger(had, request.mode) } else { had }
+      mode_of(span_locks.value_of(key), owner)
+        == if is_done { stronger(had, request.mode) } else { had }
     }
 
     lock = strengthened(run.value, request)
-    swept.update(span.part(run), _ => lock)
+    span_locks.update(span.part(run), _ => lock)
   }
 }
 

@@ -1,4 +1,4 @@
-// Stretches of neighboring keys, and maps whose cost doesn't depend on how wide a stretch is.
+// Spans of neighboring keys, and maps whose cost doesn't depend on how wide a span is.
 import sorted { Entry, SortedMap }
 import ./keys { Key }
 

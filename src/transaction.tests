@@ -31,7 +31,7 @@ fn Transaction.is_in_state_of(self, other: Transaction) -> Bool {
 }
 
 // Locks and writes item[0], item[1] and so on, one in each step.
-fn sweep(count: Int, limit: Size) -> Transaction {
+fn write_items(count: Int, limit: Size) -> Transaction {
   var work = Transaction.new(0, [0], limit)
   for index in 0..count {
     work.lock(item(index), :exclusive)
@@ -59,7 +59,7 @@ test "a rewind matches a whole copy made at that step" (moves: List<Move>, limit
           index => span.first <= index <= span.last and not work.has_lock(item(index), mode)
         )
         had_savepoint = work.savepoints.last()?.steps == work.steps
-        expect work.acquire_span(span, mode) == is_gain and work.holds.has_swept(span, mode)
+        expect work.acquire_span(span, mode) == is_gain and work.holds.has_span(span, mode)
         expect (work.savepoints.last()?.steps == work.steps)
           == (had_savepoint or (is_gain and limit > 0))
       }
@@ -96,7 +96,7 @@ test "a rewind matches a whole copy made at that step" (moves: List<Move>, limit
 }
 
 test "giving way to a reader undoes the upgrade, and keeps the shared lock" {
-  var work = sweep(1, 4)
+  var work = write_items(1, 4)
   work.lock(item(7), :shared)
   work.finish_step()
   work.lock(item(7), :exclusive)
@@ -113,7 +113,7 @@ test "giving way to a reader undoes the upgrade, and keeps the shared lock" {
 }
 
 test "the spans of one step share a savepoint, and a rewind keeps those before it" {
-  var work = sweep(1, 4)
+  var work = write_items(1, 4)
   _ = work.acquire_span(items(Int.min_value(), 50), :shared)
   work.finish_step()
   _ = work.acquire_span(items(40, 60), :exclusive)
@@ -127,7 +127,7 @@ test "the spans of one step share a savepoint, and a rewind keeps those before i
 
 test "the savepoints stay spread over a long transaction" {
   (count, limit) = (each(10, 100, 1000), each(2, 5, 16))
-  work = sweep(count, limit)
+  work = write_items(count, limit)
   expect work.savepoints.size == min(limit + 1, count)
   for index in 0..count {
     kept = work.savepoints[work.latest_savepoint_freeing(item(index), :shared)].steps
@@ -164,7 +164,7 @@ test "savepoints stay near locks that come in bursts, through rewinds" {
 
 // This is why the bound is a share of the furthest that a transaction got, and not of its steps.
 test "a rewind doesn't bring back the savepoints that were dropped" {
-  var work = sweep(1000, 16)
+  var work = write_items(1000, 16)
   _ = work.rewind(1)
   last = work.steps - 1
   expect work.overshoot(last, last) == last and last > 2 * work.steps / 16

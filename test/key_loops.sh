@@ -65,7 +65,7 @@ session reader { for i in 1 to 100000 { read x = job[i] } for i in 1 to 1000000 
 session poller after 200000 { for i in 1 to 100000 { for n of job {} commit } print i }
 END
 
-# Nor by the separate stretches that it has locked before, whatever its limit on savepoints is.
+# Nor by the separate spans that it has locked before, whatever its limit on savepoints is.
 for limit in 0 1 16; do
   check "diary$limit" '1,000,001 steps, 0 deadlocks: 1 committed, 0 aborted, 0 failed' \
     --savepoints "$limit" <<'END'

@@ -131,7 +131,7 @@ test "a victim gives up the gaps after its savepoint, and finds a key that's put
   })
 }
 
-test "two sessions can't both book a stretch that they found empty" with scenarios {
+test "two sessions can't both book a span that they found empty" with scenarios {
   text = `
     session first {
       taken = 0
@@ -160,7 +160,7 @@ test "two sessions can't both book a stretch that they found empty" with scenari
   })
 }
 
-test "a victim keeps the separate stretches that it locked before its savepoint" with scenarios {
+test "a victim keeps the separate spans that it locked before its savepoint" with scenarios {
   text = `
     session elder { write total = 0; for i in 1 to 30 {} write booking[31] = 7 }
     session books {
