@@ -2,7 +2,7 @@
 import ./key_index { KeyIndex, Shapes }
 import ./keys { Key }
 import ./queue { Queue }
-import ./readers { Readers }
+import ./sharers { Sharers }
 import ./spans { Span, SpanMap }
 
 part span_locks
@@ -266,7 +266,7 @@ pub fn LockTable.waiters_ahead(self, key: Key, request: Request) -> List<Transac
 pub fn LockTable.count_blockers(self, key: Key, mode: Mode) -> Int {
   if mode is :shared { return 1 + @queues[key].writer_count() }
   @locks[key].holders.size
-    + if @spans.get(key) is some(:shared(readers)) { readers.size() } else { 1 }
+    + if @spans.get(key) is some(:shared(sharers)) { sharers.size() } else { 1 }
 }
 
 // Returns those in a key's queue that wait for this transaction, or none if they may be more than

@@ -1,7 +1,7 @@
 // The locks that a loop takes on every index that it passes, whether or not a key is there.
 part of locks
 
-type SpanLock = shared(readers: Readers) | exclusive(writer: TransactionId)
+type SpanLock = shared(sharers: Sharers) | exclusive(writer: TransactionId)
 
 // Whether a `read` of this key would have to wait: it lacks the lock, and somebody else has one
 // that conflicts, or it's a reader behind an older writer.
@@ -129,7 +129,7 @@ fn LockTable.is_barred(self, key: Key, request: Request) -> Bool {
 
 fn mode_of(lock: SpanLock?, owner: TransactionId) -> Mode {
   match lock {
-    some(:shared(readers)) if readers.has(owner) => :shared
+    some(:shared(sharers)) if sharers.has(owner) => :shared
     some(:exclusive(writer)) if writer == owner => :exclusive
     else => :unlocked
   }
@@ -144,14 +144,14 @@ fn admits(lock: SpanLock?, request: Request) -> Bool {
 
   match lock {
     none => true
-    some(:shared(readers)) => request.mode is :shared or readers.is_only(request.owner)
+    some(:shared(sharers)) => request.mode is :shared or sharers.is_only(request.owner)
     some(:exclusive(writer)) => writer == request.owner
   }
 }
 
 fn any_span_holder(lock: SpanLock?) -> TransactionId? {
   match try lock {
-    :shared(readers) => readers.oldest()
+    :shared(sharers) => sharers.oldest()
     :exclusive(writer) => writer
   }
 }
@@ -163,9 +163,9 @@ fn conflicting_span_holders(lock: SpanLock?, request: Request) -> List<Transacti
   }
 
   match lock {
-    some(:shared(readers)) if request.mode is :exclusive => {
+    some(:shared(sharers)) if request.mode is :exclusive => {
       var others = List<TransactionId>()
-      readers.list_others(request.owner, edit others)
+      sharers.list_others(request.owner, edit others)
       others
     }
     some(:exclusive(writer)) if writer != request.owner => [writer]
@@ -210,8 +210,8 @@ fn strengthened(lock: SpanLock?, request: Request) -> SpanLock? {
 
   if mode_of(lock, request.owner).strength >= request.mode.strength { return lock }
   if request.mode is :exclusive { return :exclusive(request.owner) }
-  some(:shared(readers)) = lock else return :shared(:one(request.owner))
-  :shared(readers.plus(request.owner))
+  some(:shared(sharers)) = lock else return :shared(:one(request.owner))
+  :shared(sharers.plus(request.owner))
 }
 
 fn weakened(lock: SpanLock?, owner: TransactionId, mode: Mode) -> SpanLock? {
@@ -222,6 +222,6 @@ fn weakened(lock: SpanLock?, owner: TransactionId, mode: Mode) -> SpanLock? {
 
   if mode_of(lock, owner).strength <= mode.strength { return lock }
   if mode is :shared { return :shared(:one(owner)) }
-  some(:shared(readers)) = lock else return none
-  :shared(try readers.minus(owner))
+  some(:shared(sharers)) = lock else return none
+  :shared(try sharers.minus(owner))
 }

@@ -1,62 +1,63 @@
-// The transactions that share a span. Neighboring spans mostly have the same readers, give
-// or take one, so they're kept in a tree whose copies share all that they have in common.
+// The transactions that hold a shared lock on a span. Neighboring spans mostly have the same
+// sharers, give or take one, so they're kept in a tree whose copies share all that they have in
+// common.
 import ./locks { TransactionId }
 
-// It's never empty. The same readers always make the same tree, so `==` finds spans to join.
-pub type Readers = one(TransactionId) | several(Frozen<Fork>)
+// It's never empty. The same sharers always make the same tree, so `==` finds spans to join.
+pub type Sharers = one(TransactionId) | several(Frozen<Fork>)
 
 // The bound is that of the Map of running transactions, and shows that a list has room for them.
 pub type Count = Int where 1 <= it < 1 << 32
 
-// It divides its readers at the highest bit in which their ids differ, so it's at most 64 deep.
+// It divides its sharers at the highest bit in which their ids differ, so it's at most 64 deep.
 // `size` comes first to make `==` quick.
 pub type Fork {
   size: Count,
   oldest: TransactionId,
   youngest: TransactionId,
-  older: Readers,
-  younger: Readers,
+  older: Sharers,
+  younger: Sharers,
 }
   claim @size == @older.size() + @younger.size()
   claim @oldest == @older.oldest() and @youngest == @younger.youngest()
   claim @oldest <= @older.youngest() < @younger.oldest() <= @youngest
 
-pub fn Readers.size(self) -> Count {
+pub fn Sharers.size(self) -> Count {
   match self {
     :one(_) => 1
     :several(fork) => fork.size
   }
 }
 
-pub fn Readers.oldest(self) -> TransactionId {
+pub fn Sharers.oldest(self) -> TransactionId {
   match self {
     :one(id) => id
     :several(fork) => fork.oldest
   }
 }
 
-fn Readers.youngest(self) -> TransactionId {
+fn Sharers.youngest(self) -> TransactionId {
   match self {
     :one(id) => id
     :several(fork) => fork.youngest
   }
 }
 
-pub spec fn Readers.includes(self, id: TransactionId) -> Bool {
+pub spec fn Sharers.includes(self, id: TransactionId) -> Bool {
   claim if result { @oldest() <= id <= @youngest() }
   claim if id == @oldest() or id == @youngest() { result }
 
   match self {
-    :one(reader) => reader == id
+    :one(sharer) => sharer == id
     :several(fork) => fork.older.includes(id) or fork.younger.includes(id)
   }
 }
 
-pub fn Readers.has(self, id: TransactionId) -> Bool {
+pub fn Sharers.has(self, id: TransactionId) -> Bool {
   claim result == @includes(id)
 
   match self {
-    :one(reader) => reader == id
+    :one(sharer) => sharer == id
     :several(fork) => if id <= fork.older.youngest() {
       fork.older.has(id)
     } else {
@@ -65,14 +66,14 @@ pub fn Readers.has(self, id: TransactionId) -> Bool {
   }
 }
 
-pub fn Readers.is_only(self, id: TransactionId) -> Bool {
+pub fn Sharers.is_only(self, id: TransactionId) -> Bool {
   claim result == every other: TransactionId { other == id or not @includes(other) }
 
   prove @includes(@oldest()) and @includes(@youngest())
   @oldest() == id and @youngest() == id
 }
 
-pub fn Readers.plus(self, id: TransactionId) -> Readers {
+pub fn Sharers.plus(self, id: TransactionId) -> Sharers {
   claim every other: TransactionId { result.includes(other) == (@includes(other) or other == id) }
   claim result.oldest() == min(@oldest(), id) and result.youngest() == max(@youngest(), id)
 
@@ -95,7 +96,7 @@ pub fn Readers.plus(self, id: TransactionId) -> Readers {
 }
 
 // Returns none if nobody is left.
-pub fn Readers.minus(self, id: TransactionId) -> Readers? {
+pub fn Sharers.minus(self, id: TransactionId) -> Sharers? {
   claim every other: TransactionId {
     (result is some(rest) and rest.includes(other)) == (@includes(other) and other != id)
   }
@@ -113,7 +114,7 @@ pub fn Readers.minus(self, id: TransactionId) -> Readers? {
 }
 
 // Adds all but one of them to a list, oldest first.
-pub fn Readers.list_others(self, left_out: TransactionId, edit ids: List<TransactionId>) {
+pub fn Sharers.list_others(self, left_out: TransactionId, edit ids: List<TransactionId>) {
   proved require ids.size + @size() < 1 << 32
   claim ids.size <= old ids.size + @size()
   claim every id: TransactionId {
@@ -129,7 +130,7 @@ pub fn Readers.list_others(self, left_out: TransactionId, edit ids: List<Transac
   }
 }
 
-fn joined(take older: Readers, take younger: Readers) -> Readers {
+fn joined(take older: Sharers, take younger: Sharers) -> Sharers {
   proved require older.youngest() < younger.oldest()
 
   size = older.size() + younger.size()
