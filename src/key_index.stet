@@ -1,16 +1,14 @@
 // A set of keys that can be searched in order. It leaves out those that no loop could visit, so a
 // script only pays for the keys that it loops over.
-import sorted { SortedMap }
 import ./keys { Key }
+import ./ordered { OrderedSet }
 import ./spans { Span, place_of }
 
 // For each name that a script loops over, how many indexes the visited keys have.
 pub type Shapes = Map<Text, Set<Int>>
 
-pub type KeyIndex { shapes: Shapes, families: Map<Key, Family> = Map() }
-
-type Family { indexes: SortedMap<Int, ()> = SortedMap.new() }
-  claim @indexes.is_valid()
+// `families` has the last index of each key, under the rest of that key.
+pub type KeyIndex { shapes: Shapes, families: Map<Key, OrderedSet<Int>> = Map() }
 
 pub fn KeyIndex.new(shapes: Shapes) -> KeyIndex { KeyIndex { shapes } }
 
@@ -19,7 +17,7 @@ pub spec fn KeyIndex.may_have(self, key: Key) -> Bool {
   opaque
 
   if @covers(key.name, key.indexes.size) and place_of(key) is some(at) {
-    @families.get(at.family) is some(family) and family.indexes.value_of(at.index) is not none
+    @families.get(at.family) is some(family) and family.has(at.index)
   }
 }
 
@@ -30,7 +28,7 @@ pub fn KeyIndex.add(edit self, key: Key) {
 
   if not @covers(key.name, key.indexes.size) { return }
   at = spans.place(key) else return
-  _ = @families.get_or_insert(at.family, Family {}).indexes.put(at.index, ())
+  @families.get_or_insert(at.family, OrderedSet.new()).add(at.index)
 }
 
 pub fn KeyIndex.remove(edit self, key: Key) {
@@ -41,8 +39,8 @@ pub fn KeyIndex.remove(edit self, key: Key) {
   if not @covers(key.name, key.indexes.size) { return }
   at = spans.place(key) else return
   edit family = @families.get(at.family) else return
-  _ = family.indexes.remove(at.index)
-  if family.indexes.is_empty() { @families.swap_remove(at.family) }
+  family.remove(at.index)
+  if family.is_empty() { @families.swap_remove(at.family) }
 }
 
 pub fn KeyIndex.set(edit self, key: Key, is_member: Bool) {
@@ -61,11 +59,9 @@ pub fn KeyIndex.find(self, span: Span, is_wanted: fn(Int) -> Bool) -> Int? {
 
   family = try @families.get(span.family)
   var from = span.first
-  while spans.ceiling(family.indexes, from)?.key is some(index) and index <= span.last {
+  while family.first_from(from) is some(index) and index <= span.last {
     invariant every passed: Int {
-      if span.first <= passed < from and family.indexes.value_of(passed) is not none {
-        not is_wanted(passed)
-      }
+      if span.first <= passed < from and family.has(passed) { not is_wanted(passed) }
     }
 
     if is_wanted(index) { return index }
@@ -81,7 +77,7 @@ pub fn KeyIndex.keys_in(self, span: Span) -> List<Key> {
   require @covers(span.family.name, span.family.indexes.size + 1)
 
   family = @families.get(span.family) else return []
-  family.indexes.iter().at_least(span.first).at_most(span.last).map((index, _) => span.key(index))
+  family.between(span.first, span.last).map(index => span.key(index))
 }
 
 pub fn KeyIndex.covers(self, name: Str, index_count: Int) -> Bool {

@@ -1,16 +1,20 @@
 // The requests that are waiting for one key. Joining, leaving and finding who is next take about
 // the same time however long the queue is.
-import sorted { SortedMap }
 import ./locks { Mode, Request, TransactionId, are_compatible }
-import ./spans
+import ./ordered { OrderedSet }
 
-pub type Queue { readers: Line = Line {}, writers: Line = Line {} }
+// The lowest and highest ids, for a search that has no bound on one side.
+const oldest_id = TransactionId(Int.min_value())
+const youngest_id = TransactionId(Int.max_value())
+
+// Those that want the key shared, and those that want it exclusively, each in order of age.
+pub type Queue { readers: OrderedSet<TransactionId>, writers: OrderedSet<TransactionId> }
   claim every id: TransactionId { not (@readers.has(id) and @writers.has(id)) }
 
 pub fn Queue.new() -> Queue {
   claim every request: Request { not result.has(request) }
 
-  Queue {}
+  Queue { readers: OrderedSet.new(), writers: OrderedSet.new() }
 }
 
 pub fn Queue.has(self, request: Request) -> Bool {
@@ -47,18 +51,18 @@ pub fn Queue.oldest(self) -> Request? {
     }
   }
 
-  if @readers.oldest() is some(owner) and not @has_writer_before(owner) {
+  if @readers.first() is some(owner) and not @has_writer_before(owner) {
     return Request { owner, mode: :shared }
   }
 
-  @writers.oldest().map(owner => Request { owner, mode: :exclusive })
+  @writers.first().map(owner => Request { owner, mode: :exclusive })
 }
 
 pub fn Queue.has_writer_before(self, id: TransactionId) -> Bool {
   claim result
     == any owner: TransactionId { owner < id and @has(Request { owner, mode: :exclusive }) }
 
-  @writers.oldest() is some(owner) and owner < id
+  @writers.first() is some(owner) and owner < id
 }
 
 // They're oldest first.
@@ -67,10 +71,10 @@ pub fn Queue.writers_before(self, id: TransactionId) -> List<TransactionId> {
     result.has(owner) == (owner < id and @has(Request { owner, mode: :exclusive }))
   }
 
-  @writers.ids.iter().less_than(Int(id)).map((owner, _) => TransactionId(owner))
+  @writers.below(id)
 }
 
-pub fn Queue.writer_count(self) -> Size { @writers.ids.size }
+pub fn Queue.writer_count(self) -> Size { @writers.size() }
 
 // Whether a request waits for a transaction that has the key in this mode, and may be queued too.
 pub spec fn Queue.is_held_up(self, request: Request, by: TransactionId, held: Mode) -> Bool {
@@ -91,52 +95,29 @@ pub fn Queue.held_up(self, by: TransactionId, held: Mode, limit: Int) -> List<Tr
   }
 
   var owners = List<TransactionId>()
-  if held is not :unlocked { owners.append(try @writers.at_least(Int.min_value(), limit)) }
+  if held is not :unlocked { owners.append(try at_least(@writers, oldest_id, limit)) }
   if held is :exclusive {
-    owners.append(try @readers.at_least(Int.min_value(), limit))
+    owners.append(try at_least(@readers, oldest_id, limit))
   } else if @writers.has(by) {
-    owners.append(try @readers.at_least(Int(by), limit))
+    owners.append(try at_least(@readers, by, limit))
   }
 
   owners.filter(owner => owner != by)
 }
 
-// Transactions in order of age.
-type Line { ids: SortedMap<Int, ()> = SortedMap.new() }
-  claim @ids.is_valid()
-
-fn Line.has(self, id: TransactionId) -> Bool { @ids.has(Int(id)) }
-
-fn Line.add(edit self, id: TransactionId) {
-  claim every other: TransactionId { @has(other) == ((old self).has(other) or other == id) }
-
-  _ = @ids.put(Int(id), ())
-}
-
-fn Line.remove(edit self, id: TransactionId) {
-  claim every other: TransactionId { @has(other) == ((old self).has(other) and other != id) }
-
-  _ = @ids.remove(Int(id))
-}
-
 // Returns those whose ids are at least this, or none if they may be more than the limit.
-fn Line.at_least(self, first: Int, limit: Int) -> List<TransactionId>? {
+fn at_least(
+  line: OrderedSet<TransactionId>,
+  first: TransactionId,
+  limit: Int,
+) -> List<TransactionId>? {
   claim if result is some(ids) {
     every id: TransactionId {
-      if @has(id) and Int(id) >= first { ids.has(id) }
+      if line.has(id) and id >= first { ids.has(id) }
     }
   }
 
-  if spans.ceiling(@ids, first) is none { return [] }
-  if @ids.size > limit { return none }
-  @ids.iter().at_least(first).map((id, _) => TransactionId(id))
-}
-
-fn Line.oldest(self) -> TransactionId? {
-  claim if result is some(first) { @has(first) }
-  claim every other: TransactionId {
-    if @has(other) { result is some(first) and first <= other }
-  }
-
-  TransactionId((try @ids.first()).key)
+  if line.first_from(first) is none { return [] }
+  if line.size() > limit { return none }
+  line.between(first, youngest_id)
 }

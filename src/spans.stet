@@ -1,6 +1,7 @@
 // Spans of neighboring keys, and maps whose cost doesn't depend on how wide a span is.
-import sorted { Entry, SortedMap }
+import sorted { SortedMap }
 import ./keys { Key }
+import ./ordered { ceiling }
 
 // The keys from `family[first]` to `family[last]`, whether or not they exist.
 pub data Span { family: Key, first: Int, last: Int } where first <= last
@@ -65,23 +66,6 @@ pub fn Span.below(self, stop: Int?) -> Span? {
   index = stop else return self
   if index <= @first { return none }
   Span { ..self, last: min(@last, index - 1) }
-}
-
-// Returns the entry with the lowest index that's at least this one.
-pub fn ceiling<V>(map: SortedMap<Int, V>, index: Int) -> read Entry<Int, V>? {
-  proved require map.is_valid()
-  claim if result is some(entry) {
-    entry.key >= index and identical(map.value_of(entry.key), some(entry.value))
-  }
-
-  claim every other: Int {
-    if other >= index and map.value_of(other) is not none {
-      result is some(entry) and entry.key <= other
-    }
-  }
-
-  var entries = map.iter().at_least(index)
-  entries.next()
 }
 
 // A map from keys to values, which stores neighbors with equal values as one run.
