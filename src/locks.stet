@@ -1,6 +1,7 @@
 // Locks on keys, and on spans of them. A transaction keeps its locks until it ends or is rewound.
-import ./key_index { KeyIndex, Shapes }
+import ./key_index { Shapes }
 import ./keys { Key }
+import ./keys_in_use { KeysInUse }
 import ./queue { Queue }
 import ./sharers { Sharers }
 import ./spans { Span, SpanMap }
@@ -59,21 +60,15 @@ pub type LockTable {
   // Only the keys that somebody is waiting for have a queue.
   pub readonly queues: Map<Key, Queue> = Map(),
   spans: SpanMap<SpanLock> = SpanMap.new(),
-  // The keys of `locks` in order, and those of them that a writer has asked for.
-  asked: KeyIndex,
-  asked_exclusively: KeyIndex,
+  in_use: KeysInUse,  // the keys of `locks`, in order
 }
   // No span conflicts with another transaction's lock on one of its keys.
   claim every key: Key, a: TransactionId, b: TransactionId {
     a == b or are_compatible(key_mode_in(@locks, key, a), mode_of(@spans.value_of(key), b))
   }
-  claim every key, lock in @locks {
-    @asked.may_have(key) and if lock.mode is :exclusive { @asked_exclusively.may_have(key) }
-  }
+  claim every key, lock in @locks { @in_use.lists(key, lock.mode) }
   claim every key: Key, request: Request {
-    if is_queued_in(@queues, key, request) {
-      @locks.has(key) and if request.mode is :exclusive { @asked_exclusively.may_have(key) }
-    }
+    if is_queued_in(@queues, key, request) { @locks.has(key) and @in_use.lists(key, request.mode) }
   }
 
 // Only keys of these shapes can be in a span.
@@ -81,7 +76,7 @@ pub fn LockTable.new(shapes: Shapes) -> LockTable {
   claim every key: Key, owner: TransactionId { result.held_mode(key, owner) is :unlocked }
   claim every key: Key, request: Request { not result.is_queued(key, request) }
 
-  LockTable { asked: KeyIndex.new(shapes), asked_exclusively: KeyIndex.new(shapes) }
+  LockTable { in_use: KeysInUse.new(shapes) }
 }
 
 // A transaction may have locked a key by itself, as part of a span, or both.
@@ -151,8 +146,7 @@ pub fn LockTable.try_lock(edit self, key: Key, request: Request) -> Bool {
   }
 
   if @queues.has(key) { return false }
-  @asked.add(key)
-  if request.mode is :exclusive { @asked_exclusively.add(key) }
+  @in_use.add(key, request.mode)
   @locks.get_or_insert(key, Lock {}).admit(request, @spans.get(key))
 }
 
@@ -167,8 +161,7 @@ pub fn LockTable.request(edit self, key: Key, request: Request) {
       == ((old self).is_queued(any_key, other) or (any_key == key and other == request))
   }
 
-  @asked.add(key)
-  if request.mode is :exclusive { @asked_exclusively.add(key) }
+  @in_use.add(key, request.mode)
   _ = @locks.get_or_insert(key, Lock {})
   @queues.get_or_insert(key, Queue.new()).add(request)
 }
@@ -228,8 +221,7 @@ pub fn LockTable.grant(edit self, key: Key) -> List<Request> {
 
   if lock.holders.is_empty() {
     @locks.swap_remove(key)
-    @asked.remove(key)
-    @asked_exclusively.remove(key)
+    @in_use.remove(key)
   }
 
   granted

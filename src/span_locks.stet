@@ -68,12 +68,7 @@ pub fn LockTable.release_spans(edit self, owner: TransactionId, held: SpanMap<Mo
 
 // Returns, in ascending order, the keys whose queues a lock on this span may have held up.
 pub fn LockTable.awaited_keys(self, span: Span, mode: Mode) -> List<Key> {
-  @rival_keys(mode).keys_in(span).filter(key => @queues.has(key))
-}
-
-// The keys that may have a lock or a request that conflicts with this mode.
-fn LockTable.rival_keys(self, mode: Mode) -> read KeyIndex {
-  if mode is :exclusive { @asked } else { @asked_exclusively }
+  @in_use.rivals_of(mode).keys_in(span).filter(key => @queues.has(key))
 }
 
 pub spec fn LockTable.is_first_wait(self, span: Span, request: Request, stop: Int?) -> Bool {
@@ -99,8 +94,8 @@ fn LockTable.first_wait(self, span: Span, request: Request) -> Int? {
     // This keeps a transaction from looking at its own locks again each time that it passes them.
     if mode_of(run.value, request.owner).strength >= request.mode.strength { continue }
     if not admits(run.value, request) { return run.first }
-    stop =
-      @rival_keys(request.mode).find(span.part(run), index => @is_barred(span.key(index), request))
+    rivals = @in_use.rivals_of(request.mode)
+    stop = rivals.find(span.part(run), index => @is_barred(span.key(index), request))
     if stop is not none { return stop }
   }
 
