@@ -183,10 +183,7 @@ fn Engine.blockers_of(self, waiter: TransactionId) -> List<TransactionId> {
   match @running[waiter].state {
     :ready => []
     :gave_way(blocker) => [blocker]
-    :wants(key, mode) => {
-      request = Request { owner: waiter, mode }
-      @locks.conflicting_holders(key, request) + @locks.waiters_ahead(key, request)
-    }
+    :wants(key, mode) => @locks.blockers(key, Request { owner: waiter, mode })
   }
 }
 
@@ -251,13 +248,13 @@ fn Engine.waiters_for(self, id: TransactionId, edit budget: Int) -> List<Transac
 
     invariant every done in keys[..at] {
       every request: Request {
-        if @locks.is_queued(done, request) and @locks.holds_up(done, request, id) {
+        if @locks.is_queued(done, request) and @locks.is_blocked_by(done, request, id) {
           waiters.has(request.owner)
         }
       }
     }
 
-    queued = try @locks.waiters_for(key, id, budget)
+    queued = try @locks.queued_behind(key, id, budget)
     budget -= queued.size
     waiters.append(queued)
   }
@@ -267,19 +264,19 @@ fn Engine.waiters_for(self, id: TransactionId, edit budget: Int) -> List<Transac
         and mode is not :unlocked
         and waits_for(@running, other, id) {
       @locks.is_queued(key, Request { owner: other, mode })
-        and @locks.holds_up(key, Request { owner: other, mode }, id)
+        and @locks.is_blocked_by(key, Request { owner: other, mode }, id)
     }
   }
 
   waiters
 }
 
-// Returns the keys whose queues a transaction could hold up: its own, or else all that have a
+// Returns the keys whose queues a transaction could block: its own, or else all that have a
 // queue, if it has spans or those are fewer. It's none if they're more than the limit.
 fn Engine.keys_to_check(self, id: TransactionId, limit: Int) -> List<Key>? {
   claim if result is some(keys) {
     every key: Key, request: Request {
-      if @locks.is_queued(key, request) and @locks.holds_up(key, request, id) { keys.has(key) }
+      if @locks.is_queued(key, request) and @locks.is_blocked_by(key, request, id) { keys.has(key) }
     }
   }
 

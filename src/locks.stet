@@ -227,8 +227,38 @@ pub fn LockTable.grant(edit self, key: Key) -> List<Request> {
   granted
 }
 
-// Returns the transactions whose locks rule out this request.
-pub fn LockTable.conflicting_holders(self, key: Key, request: Request) -> List<TransactionId> {
+// Whether a request has to wait for another transaction, which either holds a conflicting lock or
+// is ahead of it in the queue. A reader stays behind older writers, or else a stream of readers
+// could keep a writer out for ever.
+pub spec fn LockTable.is_blocked_by(
+  self,
+  key: Key,
+  request: Request,
+  other: TransactionId,
+) -> Bool {
+  (other != request.owner and not are_compatible(@held_mode(key, other), request.mode))
+    or (request.mode is :shared
+      and other < request.owner
+      and @is_queued(key, Request { owner: other, mode: :exclusive }))
+}
+
+// Returns those that a queued request is blocked by, with the holders first.
+pub fn LockTable.blockers(self, key: Key, request: Request) -> List<TransactionId> {
+  claim every other: TransactionId { result.has(other) == @is_blocked_by(key, request, other) }
+
+  holders = @conflicting_holders(key, request)
+  if request.mode is :exclusive { return holders }
+  holders + @queues[key].writers_before(request.owner)
+}
+
+// About how long that list would be, without making it.
+pub fn LockTable.count_blockers(self, key: Key, mode: Mode) -> Int {
+  if mode is :shared { return 1 + @queues[key].writer_count() }
+  @locks[key].holders.size
+    + if @spans.get(key) is some(:shared(sharers)) { sharers.size() } else { 1 }
+}
+
+fn LockTable.conflicting_holders(self, key: Key, request: Request) -> List<TransactionId> {
   claim every other: TransactionId {
     result.has(other)
       == (other != request.owner and not are_compatible(@held_mode(key, other), request.mode))
@@ -241,29 +271,9 @@ pub fn LockTable.conflicting_holders(self, key: Key, request: Request) -> List<T
     + span_holders
 }
 
-// Returns the waiters that this request may not pass. A reader stays behind older writers, or else
-// a stream of readers could keep a writer out for ever.
-pub fn LockTable.waiters_ahead(self, key: Key, request: Request) -> List<TransactionId> {
-  claim every other: TransactionId {
-    result.has(other)
-      == (request.mode is :shared
-        and other < request.owner
-        and @is_queued(key, Request { owner: other, mode: :exclusive }))
-  }
-
-  if request.mode is :exclusive { [] } else { @queues[key].writers_before(request.owner) }
-}
-
-// About how many transactions the two lists above would have, without making them.
-pub fn LockTable.count_blockers(self, key: Key, mode: Mode) -> Int {
-  if mode is :shared { return 1 + @queues[key].writer_count() }
-  @locks[key].holders.size
-    + if @spans.get(key) is some(:shared(sharers)) { sharers.size() } else { 1 }
-}
-
-// Returns those in a key's queue that wait for this transaction, or none if they may be more than
-// the limit.
-pub fn LockTable.waiters_for(
+// Returns those in a key's queue that are blocked by this transaction, or none if they may be more
+// than the limit.
+pub fn LockTable.queued_behind(
   self,
   key: Key,
   blocker: TransactionId,
@@ -271,12 +281,23 @@ pub fn LockTable.waiters_for(
 ) -> List<TransactionId>? {
   claim if result is some(owners) {
     every request: Request {
-      if @is_queued(key, request) and @holds_up(key, request, blocker) { owners.has(request.owner) }
+      if @is_queued(key, request) and @is_blocked_by(key, request, blocker) {
+        owners.has(request.owner)
+      }
     }
   }
 
   waiting = @queues.get(key) else return []
-  waiting.held_up(blocker, @mode(key, blocker), limit)
+  held = @mode(key, blocker)
+  var owners = List<TransactionId>()
+  if held is not :unlocked { owners.append(try waiting.owners(:exclusive, limit)) }
+  if held is :exclusive {
+    owners.append(try waiting.owners(:shared, limit))
+  } else if waiting.has(Request { owner: blocker, mode: :exclusive }) {
+    owners.append(try waiting.owners(:shared, limit, from: blocker))
+  }
+
+  owners.filter(owner => owner != blocker)
 }
 
 spec fn Lock.mode_of(self, owner: TransactionId) -> Mode {

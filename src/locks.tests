@@ -100,10 +100,7 @@ test "a writer is alone, the oldest go first, and every waiter waits for somebod
 
     modes = [1, 2, 3, 4].map(number => locks.mode(key, TransactionId(number)))
     expect not modes.has(:exclusive) or modes.count(mode => mode is :unlocked) == 3
-    for owner, mode in waiting {
-      request = Request { owner, mode }
-      expect (locks.conflicting_holders(key, request) + locks.waiters_ahead(key, request)).size > 0
-    }
+    for owner, mode in waiting { expect locks.blockers(key, Request { owner, mode }).size > 0 }
   }
 }
 

@@ -1,6 +1,6 @@
 // The requests that are waiting for one key. Joining, leaving and finding who is next take about
 // the same time however long the queue is.
-import ./locks { Mode, Request, TransactionId, are_compatible }
+import ./locks { Mode, Request, TransactionId }
 import ./ordered { OrderedSet }
 
 // The lowest and highest ids, for a search that has no bound on one side.
@@ -76,48 +76,24 @@ pub fn Queue.writers_before(self, id: TransactionId) -> List<TransactionId> {
 
 pub fn Queue.writer_count(self) -> Size { @writers.size() }
 
-// Whether a request waits for a transaction that has the key in this mode, and may be queued too.
-pub spec fn Queue.is_held_up(self, request: Request, by: TransactionId, held: Mode) -> Bool {
-  @has(request)
-    and request.owner != by
-    and (not are_compatible(held, request.mode)
-      or (request.mode is :shared
-        and by < request.owner
-        and @has(Request { owner: by, mode: :exclusive })))
-}
-
-// Returns the owners of those requests, or none if they may be more than the limit.
-pub fn Queue.held_up(self, by: TransactionId, held: Mode, limit: Int) -> List<TransactionId>? {
+// Returns those that want this mode and are no older than `from`, or none if they may be more than
+// the limit.
+pub fn Queue.owners(
+  self,
+  mode: Mode,
+  limit: Int,
+  from: TransactionId = oldest_id,
+) -> List<TransactionId>? {
   claim if result is some(owners) {
     every request: Request {
-      if @is_held_up(request, by, held) { owners.has(request.owner) }
+      if @has(request) and request.mode == mode and request.owner >= from {
+        owners.has(request.owner)
+      }
     }
   }
 
-  var owners = List<TransactionId>()
-  if held is not :unlocked { owners.append(try at_least(@writers, oldest_id, limit)) }
-  if held is :exclusive {
-    owners.append(try at_least(@readers, oldest_id, limit))
-  } else if @writers.has(by) {
-    owners.append(try at_least(@readers, by, limit))
-  }
-
-  owners.filter(owner => owner != by)
-}
-
-// Returns those whose ids are at least this, or none if they may be more than the limit.
-fn at_least(
-  line: OrderedSet<TransactionId>,
-  first: TransactionId,
-  limit: Int,
-) -> List<TransactionId>? {
-  claim if result is some(ids) {
-    every id: TransactionId {
-      if line.has(id) and id >= first { ids.has(id) }
-    }
-  }
-
-  if line.first_from(first) is none { return [] }
+  line = if mode is :exclusive { @writers } else { @readers }
+  if line.first_from(from) is none { return [] }
   if line.size() > limit { return none }
-  line.between(first, youngest_id)
+  line.between(from, youngest_id)
 }

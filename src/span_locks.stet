@@ -16,14 +16,7 @@ pub spec fn LockTable.would_wait(self, key: Key, request: Request) -> Bool {
 
   @key_mode(key, request.owner).strength < request.mode.strength
     and @span_mode(key, request.owner).strength < request.mode.strength
-    and any other: TransactionId { @holds_up(key, request, other) }
-}
-
-pub spec fn LockTable.holds_up(self, key: Key, request: Request, other: TransactionId) -> Bool {
-  (other != request.owner and not are_compatible(@held_mode(key, other), request.mode))
-    or (request.mode is :shared
-      and other < request.owner
-      and @is_queued(key, Request { owner: other, mode: :exclusive }))
+    and any other: TransactionId { @is_blocked_by(key, request, other) }
 }
 
 // Locks a span in ascending order. If it reaches an index where a `read` would wait, it returns
