@@ -92,7 +92,6 @@ fn run(
   var saved = store.open(database.path(), group_size) catch e { fail database_stop(database, e) }
   var sessions = Engine.new(programs, settings, saved.values)
   var outbox = Outbox.new()
-  var first_unsaved = ""  // The session whose commit began the group.
   while not sessions.is_finished() {
     for event in sessions.turn(saved.values) {
       match event {
@@ -100,37 +99,28 @@ fn run(
           for line in report.deadlock_lines(broken) { outbox.add(line, saved) }
         }
         :ended(ending) => {
-          if saved.unsaved_commits == 0 { first_unsaved = ending.session }
           conclude(edit saved, edit outbox, ending, is_quiet) catch e {
-            fail unsaved_stop(database, e, first_unsaved, saved.unsaved_commits + 1)
+            fail unsaved_stop(database, e)
           }
         }
       }
     }
   }
 
-  saved.flush() catch e {
-    fail unsaved_stop(database, e, first_unsaved, saved.unsaved_commits)
-  }
-
+  saved.flush() catch e { fail unsaved_stop(database, e) }
   for line in report.summary_lines(sessions.totals) { outbox.add(line, saved) }
   if sessions.totals.failures > 0 { session_failed } else { 0 }
 }
 
-fn unsaved_stop(
-  database: cli.File,
-  failure: error.Error,
-  first_session: Str,
-  commits: Int,
-) -> Stop {
-  group = if commits == 1 {
-    "The commit of {first_session}"
+fn unsaved_stop(database: cli.File, unsaved: store.GroupNotSaved) -> Stop {
+  group = if unsaved.commits == 1 {
+    "The commit of {unsaved.first_session}"
   } else {
-    "The group of {commits.with_commas()} commits that {first_session} began"
+    "The group of {unsaved.commits.with_commas()} commits that {unsaved.first_session} began"
   }
 
-  verdict = if failure.had_no_effect() { "wasn't saved" } else { "may not have been saved" }
-  var stop = database_stop(database, failure)
+  verdict = if unsaved.failure.had_no_effect() { "wasn't saved" } else { "may not have been saved" }
+  var stop = database_stop(database, unsaved.failure)
   stop.message.add(". {group} {verdict}")
   stop
 }
@@ -143,7 +133,7 @@ fn conclude(edit saved: Store, edit outbox: Outbox, ending: Ending, is_quiet: Bo
 
   claim if saved.unsaved_commits > 0 { Console.print never called }
 
-  if ending.outcome is :committed(changes) { saved.commit(changes) }
+  if ending.outcome is :committed(changes) { saved.commit(ending.session, changes) }
   for line in ending.printed { outbox.add("{ending.session}: {line}", saved) }
   if not is_quiet or ending.outcome is :failed(_, _) {
     outbox.add(report.ending_line(ending), saved)

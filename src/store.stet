@@ -1,6 +1,7 @@
 // The committed data. It's held in memory, and kept in a folder as a write-ahead log.
 import backoff
 import bytes { Bytes }
+import error
 import io
 import server/wal
 import ./keys { Change, Key, Values }
@@ -24,12 +25,16 @@ pub unique type Store {
   pub readonly values: Values,  // including what the unsaved commits wrote
   pub readonly unsaved_commits: Int = 0,
   unsaved_keys: Set<Key> = Set(),  // that those commits wrote or deleted
+  first_session: Text = "",        // that made the first of them
   group_size: GroupSize,
   log: wal.BlockingLog,
 }
   claim 0 <= @unsaved_commits < @group_size
   claim if @unsaved_commits == 0 { @unsaved_keys.is_empty() }
   claim every method { @group_size == old @group_size }
+
+// The log didn't accept a group of this many commits.
+pub data GroupNotSaved { first_session: Text, commits: Int, failure: error.Error }
 
 // A folder has just one of the log's two files.
 pub data Incomplete { missing_file: Text }
@@ -81,7 +86,7 @@ fn may_have(folder: Path, name: Str) -> Bool {
 
 // The changes are in `values` at once, but only on disk once `unsaved_commits` is 0. The commit
 // that fills a group saves all of it. If that fails, nothing changes.
-pub fn Store.commit(edit self, changes: [Change]) {
+pub fn Store.commit(edit self, session: Str, changes: [Change]) {
   spec fills_group = not changes.is_empty() and old @unsaved_commits + 1 == old @group_size
   claim if succeeds and fills_group {
     @unsaved_commits == 0 and has_appended((old self).unsaved_changes() + changes)
@@ -105,8 +110,9 @@ pub fn Store.commit(edit self, changes: [Change]) {
   }
 
   if changes.is_empty() { return }
+  if @unsaved_commits == 0 { @first_session = session }
   if @unsaved_commits + 1 == @group_size {
-    @save_group(changes)
+    @save_group(@group_size, changes)
   } else {
     keys.apply(edit @values, changes)
     for change in changes { @unsaved_keys.add(change.key) }
@@ -120,15 +126,19 @@ pub fn Store.flush(edit self) {
   claim if succeeds and old @unsaved_commits > 0 { has_appended((old self).unsaved_changes()) }
   claim wal.BlockingLog.append.calls.size <= Int(old @unsaved_commits > 0)
 
-  if @unsaved_commits > 0 { @save_group([]) }
+  if @unsaved_commits > 0 { @save_group(@unsaved_commits, []) }
 }
 
-// Saves the unsaved commits together with one more. That's the only time when `values` can go into
-// a checkpoint, since it then has nothing that the log lacks.
-fn Store.save_group(edit self, last_changes: [Change]) {
+// Saves a group of this many commits, which are the unsaved ones and any that has just filled it.
+// That's the only time when `values` can go into a checkpoint, since it then has nothing that the
+// log lacks.
+fn Store.save_group(edit self, commits: Int, last_changes: [Change]) {
   claim before wal.BlockingLog.checkpoint_if_due(_) { wal.BlockingLog.append returned _ }
 
-  @log.append(encode(@unsaved_changes() + last_changes))
+  @log.append(encode(@unsaved_changes() + last_changes)) catch failure {
+    fail GroupNotSaved { first_session: @first_session, commits, failure }
+  }
+
   keys.apply(edit @values, last_changes)
   @unsaved_keys = Set()
   @unsaved_commits = 0

@@ -1,4 +1,3 @@
-import error
 import system { FakeDisk }
 import ./keys { Key }
 
@@ -8,8 +7,8 @@ fn item(index: Int) -> Key { Key { name: "item", indexes: [index] } }
 
 test "commits survive a power cut" {
   var store = open("db")
-  store.commit([Change { key: item(1), value: 10 }, Change { key: item(2), value: 20 }])
-  store.commit([Change { key: item(1), value: none }, Change { key: item(2), value: 21 }])
+  store.commit("a", [Change { key: item(1), value: 10 }, Change { key: item(2), value: 20 }])
+  store.commit("a", [Change { key: item(1), value: none }, Change { key: item(2), value: 21 }])
   expect store.values == Map.of_pairs([(item(2), 21)])
 
   Disk.restart(each(0..10))
@@ -23,7 +22,7 @@ test "a checkpoint keeps every key, and drops the log before it" {
   var changes = List<Change>()
   for round in 0..8 {
     changes = List.filled_by(count, index => Change { key: item(index), value: round + index })
-    store.commit(changes)
+    store.commit("a", changes)
   }
 
   expect load("db") == Map.of_pairs(List.filled_by(count, index => (item(index), 7 + index)))
@@ -34,7 +33,7 @@ test "a commit that doesn't fit on the disk changes nothing" {
   var store = open("db")
   Fs.free_bytes = 0
   changes = List.filled_by(20_000, index => Change { key: item(index), value: index })
-  expect store.commit(changes) fails _
+  expect store.commit("a", changes) fails _
   expect store.values.is_empty() and load("db").is_empty()
 }
 
@@ -43,7 +42,7 @@ const first_change = Change { key: item(0), value: -1 }
 // Returns a store with this many keys, whose next commit makes a checkpoint.
 fn with_checkpoint_due(count: Size) -> Store {
   var store = open("db")
-  store.commit(List.filled_by(count, index => Change { key: item(index), value: index }))
+  store.commit("a", List.filled_by(count, index => Change { key: item(index), value: index }))
   store.log.set_checkpoint_size(1)
   store
 }
@@ -59,7 +58,7 @@ test "the tests below reach every change to the disk in a commit and its checkpo
   var store = with_checkpoint_due(500)
   changes_before = Disk.changes_tried
   expect not has_checkpoint()
-  store.commit([first_change])
+  store.commit("a", [first_change])
   expect has_checkpoint() and Disk.changes_tried - changes_before <= max_disk_changes
 }
 
@@ -68,7 +67,7 @@ test "a power cut at any point of a checkpoint keeps every key" {
   before = copy store.values
   Disk.power_loss_after = each(0..=max_disk_changes)
   var is_saved = true
-  store.commit([first_change]) catch _ { is_saved = false }
+  store.commit("a", [first_change]) catch _ { is_saved = false }
 
   Disk.restart(each(0..10))
   var after = copy before
@@ -81,8 +80,8 @@ test "a failure at any point of a checkpoint loses nothing, and later commits ar
   var expected = copy store.values
   Fs.failing_changes = [each(0..=max_disk_changes)]
   for index in 0..3 {
-    store.commit([Change { key: item(index), value: -1 }]) catch e {
-      expect e.had_no_effect()
+    store.commit("a", [Change { key: item(index), value: -1 }]) catch e {
+      expect e.failure.had_no_effect()
       continue
     }
 
@@ -96,8 +95,8 @@ test "a failure at any point of a checkpoint loses nothing, and later commits ar
 test "a checkpoint that doesn't fit on the disk loses nothing" {
   var store = with_checkpoint_due(500)
   Fs.free_bytes = 1000
-  store.commit([first_change])
-  store.commit([Change { key: item(1), value: -2 }])
+  store.commit("a", [first_change])
+  store.commit("a", [Change { key: item(1), value: -2 }])
   expect not has_checkpoint()
 
   Disk.restart(each(0..10))
@@ -107,7 +106,7 @@ test "a checkpoint that doesn't fit on the disk loses nothing" {
 
 test "a reader tries 100 times, and then gives up" {
   var store = open("db")
-  store.commit([first_change])
+  store.commit("a", [first_change])
   for _ in 0..99 { Disk.read_at.answer_next(:failed(:busy)) }
   expect load("db") == store.values
 
@@ -129,7 +128,7 @@ test "the disk has the commits of each full group, and a flush saves the rest" (
   var latest = Values(), on_disk = Values(), writers = 0
   for writes in commits {
     changes = writes.map(((slot, value)) => Change { key: item(slot), value })
-    store.commit(changes)
+    store.commit("a", changes)
     keys.apply(edit latest, changes)
     writers += Int(not writes.is_empty())
     if writers % group_size == 0 { on_disk = latest }
@@ -144,16 +143,16 @@ test "the disk has the commits of each full group, and a flush saves the rest" (
 
 test "a group saves a key once, however often it was written" {
   var store = open("db", 5000)
-  for value in 0..1000 { store.commit([Change { key: item(0), value }]) }
+  for value in 0..1000 { store.commit("a", [Change { key: item(0), value }]) }
   expect store.unsaved_changes() == [Change { key: item(0), value: 999 }]
 }
 
 test "a group that doesn't fit on the disk saves none of its commits" {
   var store = open("db", 2)
-  store.commit([first_change])
+  store.commit("a", [first_change])
   Fs.free_bytes = 0
   changes = List.filled_by(20_000, index => Change { key: item(index), value: index })
-  expect store.commit(changes) fails _
+  expect store.commit("b", changes) fails GroupNotSaved { first_session: "a", commits: 2, .. }
   expect store.values == Map.of_pairs([(item(0), -1)]) and store.unsaved_commits == 1
   expect load("db").is_empty()
 }
