@@ -75,6 +75,7 @@ fn Operator.apply(self, left: Int, right: Int) -> Int {
 // A key whose indexes are still to be worked out, such as `account[i + 1]`.
 pub data KeyExpression { name: Text, indexes: List<Expression> }
 
-pub fn KeyExpression.key(self, variables: [Int]) -> Key {
+// Nearly every step that touches the data calls this.
+pub inline fn KeyExpression.key(self, variables: [Int]) -> Key {
   Key { name: @name, indexes: @indexes.map(index => index.value(variables)) }
 }

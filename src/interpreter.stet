@@ -86,9 +86,9 @@ pub fn step(
       match look(ahead, key_loop.is_exclusive, work, existing) {
         :lacks(span, mode) => return :needs_span(span, mode)
         :nothing => next = key_loop.exit
-        :found(index) => {
-          if is_first_test and ahead is some(span) { keep_span(key_loop, span, edit work) }
-          work.set_variable(key_loop.variable.slot, index)
+        :found(rest) => {
+          if is_first_test { keep_span(key_loop, rest, edit work) }
+          work.set_variable(key_loop.variable.slot, rest.first)
           next = key_loop.body
         }
       }
@@ -116,7 +116,8 @@ fn whole_span(key_loop: KeyLoop, variables: [Int]) -> Span? {
   if first > last { none } else { Span { family, first, last } }
 }
 
-// Puts those in the loop's hidden variables, where a rewind restores them like any others.
+// Puts the upper bound and the indexes in hidden variables, which a rewind restores like any
+// others.
 fn keep_span(key_loop: KeyLoop, span: Span, edit work: Transaction) {
   work.set_variable(key_loop.variable.last_slot, span.last)
   for at, slot in key_loop.index_slots { work.set_variable(slot, span.family.indexes[at]) }
@@ -130,14 +131,17 @@ fn rest_of_span(key_loop: KeyLoop, variables: [Int]) -> Span? {
   Span { family: Key { name: key_loop.family.name, indexes }, first: visited + 1, last }
 }
 
-type Sighting = found(index: Int) | nothing | lacks(Span, Mode)
+type Sighting =
+  | found(rest: Span)  // from the key that was found to the loop's upper bound
+  | nothing
+  | lacks(Span, Mode)
 
 // Looks for the first key that's ahead of a loop. Another transaction's unfinished write may
 // mislead the search, but that key is then locked, so the answer isn't used.
-fn look(ahead: Span?, is_exclusive: Bool, work: Transaction, existing: KeyIndex) -> Sighting {
+fn look(take ahead: Span?, is_exclusive: Bool, work: Transaction, existing: KeyIndex) -> Sighting {
   // The harm to rule out is a loop that goes past an index where somebody else could still write.
-  claim if result is not :lacks(_, _) and ahead is some(span) {
-    end = if result is :found(index) { index } else { span.last }
+  claim if result is not :lacks(_, _) and old ahead is some(span) {
+    end = if result is :found(rest) { rest.first } else { span.last }
     every key: Key {
       if span.has(key) and spans.place_of(key) is some(at) and at.index <= end {
         hold_in(work.holds, key).mode().strength >= lock_mode(is_exclusive).strength
@@ -145,14 +149,19 @@ fn look(ahead: Span?, is_exclusive: Bool, work: Transaction, existing: KeyIndex)
     }
   }
 
-  claim if result is :found(index) { ahead is some(span) and span.first <= index <= span.last }
+  claim if result is :found(rest) {
+    old ahead is some(span)
+      and span.first <= rest.first <= span.last
+      and (rest.family, rest.last) == (span.family, span.last)
+  }
 
   var passed = ahead else return :nothing
+  last = passed.last
   found = existing.find(passed, _ => true)
-  passed.last = found else passed.last
+  passed.last = found else last
   mode = lock_mode(is_exclusive)
   if not work.holds.has_span(passed, mode) { return :lacks(passed, mode) }
-  if found is some(index) { :found(index) } else { :nothing }
+  if found is some(first) { :found(Span { family: passed.family, first, last }) } else { :nothing }
 }
 
 fn shown(piece: Piece, variables: [Int]) -> Text {

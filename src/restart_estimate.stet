@@ -11,23 +11,28 @@ import ./locks { Mode, are_compatible }
 import ./spans { Span }
 import ./undo { Undo }
 
-// `kept_steps` are those that the last rewind left, and `locks_since` leads back to the locks that
-// it left. If no steps were kept, the locks make no difference, so they aren't noted.
-pub type RestartEstimate { kept_steps: Size, locks_since: Undo = Undo {} }
+// Most transactions have never kept a step, and then there's nothing to note.
+pub type RestartEstimate { kept: Box<Kept>? }
 
-pub fn RestartEstimate.new(kept_steps: Size) -> RestartEstimate { RestartEstimate { kept_steps } }
+// The steps that the last rewind left, and what leads back to the locks that it left.
+type Kept { steps: Size, locks: Undo = Undo {} }
+
+pub fn RestartEstimate.new(kept_steps: Size) -> RestartEstimate {
+  RestartEstimate { kept: if kept_steps > 0 { Box.of(Kept { steps: kept_steps }) } else { none } }
+}
 
 pub fn RestartEstimate.note_key(edit self, key: Key, previous: KeyHold) {
-  if @kept_steps > 0 { @locks_since.keys.note(key, previous) }
+  if edit @kept is some(kept) { kept.locks.keys.note(key, previous) }
 }
 
 // Call this before a span changes.
 pub fn RestartEstimate.note_span(edit self, span: Span, holds: Holds) {
-  if @kept_steps > 0 { @locks_since.note_span(span, holds) }
+  if edit @kept is some(kept) { kept.locks.note_span(span, holds) }
 }
 
 // Returns the loss of a transaction with these steps and holds, when another wants this lock.
 pub fn RestartEstimate.loss(self, steps: Size, holds: Holds, key: Key, wanted: Mode) -> Int {
-  kept_mode = @locks_since.get(key, holds.get(key)).mode()
-  if are_compatible(kept_mode, wanted) { steps } else { steps - @kept_steps }
+  kept = @kept else return steps
+  kept_mode = kept.locks.get(key, holds.get(key)).mode()
+  if are_compatible(kept_mode, wanted) { steps } else { steps - kept.steps }
 }
