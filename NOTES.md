@@ -66,8 +66,8 @@
 - If a group can't be saved, the run stops there, and says whether the group may have been kept. It
   gives the session of the group's first commit, and the number of commits if there are several. The
   lines that were waiting for that group are never printed.
-- A log that has lost its end looks like a crash, so the commits that were there are dropped, however
-  many. Damage before its end, or to a compacted part, makes every command refuse the database.
+- Damage before the log's end, or to a compacted part, makes every command refuse the database. Damage
+  that reaches its end may look like a log that was cut short, however many commits that drops.
 - In a folder with just one of the log's two files, whatever it holds, `show` and `compare` exit with
   3, change nothing and name the missing one. They may also meet that while a first `run` is creating
   the files, or after it was cut off. A link that leads to nothing counts as a missing file.
