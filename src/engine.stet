@@ -12,7 +12,7 @@ import ./keys { Change, Key, Values }
 import ./locks { LockTable, Mode, Request, TransactionId, are_compatible, has_same_queues, weaker }
 import ./script { Program }
 import ./spans { Span }
-import ./transaction { Savepoint, Transaction, GivenUp, is_at, latest_freeing }
+import ./transaction { GivenUp, Savepoint, Transaction, is_at, latest_freeing }
 
 part engine_locking, engine_search, engine_rewinding, engine_terms
 

@@ -299,6 +299,8 @@ fn Transaction.save(edit self) {
   if @savepoints.size - 1 > @savepoint_limit {
     spec before = @savepoints
     crowded = most_crowded(@savepoints)
+
+    // The gap that this leaves is short, so each lock in it still has a savepoint near.
     prove is_short(gap_without(@savepoints, crowded), @furthest, @savepoint_limit)
     forget(edit @savepoints, crowded)
     proof dropping_keeps_locks_near(before, @savepoints, crowded, @furthest, @savepoint_limit)

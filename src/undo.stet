@@ -6,7 +6,8 @@ import ./keys { Key }
 import ./locks { Mode }
 import ./spans { Span, SpanMap }
 
-// Variables go by their slots. What's missing here is unchanged.
+// It has the same three kinds of thing as a transaction, but what's missing here is unchanged, and
+// not unlocked. Variables go by their slots.
 pub data Undo {
   keys: Earlier<Key, KeyHold> = Earlier.new(),
   variables: Earlier<Size, Int> = Earlier.new(),
